@@ -1,0 +1,72 @@
+// One night's play: a plan that stays fixed, and what the player has made of it.
+import ./night { Time }
+import ./plan { Plan }
+
+// This many false alarms wake the sleeper, so it doesn't pay to click everything.
+pub const patience = 5
+
+// A second click on the same furnishing within this time is a slip, and costs nothing more.
+const slip_time = 2000
+
+pub type Verdict = caught | already_caught | false_alarm | slip | too_late
+
+pub data Guess { item: Size, time: Time }
+
+// `catches` has the time at which each furnishing was caught, by its number.
+pub type Round {
+  pub readonly plan: Plan,
+  pub readonly catches: Map<Size, Time> = Map(),
+  pub readonly false_alarms: List<Guess> = [],
+}
+  // Nobody gets credit for a furnishing that hadn't begun to change.
+  claim every item, time in @catches { has_begun(@plan, item, time) }
+  claim @false_alarms.size <= patience
+
+pub fn Round.new(take plan: Plan) -> Round { Round { plan } }
+
+fn has_begun(plan: Plan, item: Size, time: Time) -> Bool {
+  plan.changes.any(change => change.item == item and change.start < time)
+}
+
+pub fn Round.has_woken_sleeper(self) -> Bool { @false_alarms.size == patience }
+
+pub fn Round.is_all_caught(self) -> Bool { @plan.changes.all(change => @catches.has(change.item)) }
+
+pub fn Round.is_over(self, time: Time) -> Bool {
+  time == night.length or @has_woken_sleeper() or @is_all_caught()
+}
+
+pub fn Round.guess(edit self, item: Size, time: Time) -> Verdict {
+  require item < @plan.dusk.size
+  spec was = old self
+
+  // The list of changes is fixed, and each can be claimed only once.
+  claim identical(@plan, was.plan)
+  claim (result == :caught)
+    == (has_begun(@plan, item, time) and not was.catches.has(item) and not was.is_over(time))
+  claim if result == :caught {
+    @catches.get(item) == time and @catches.size == was.catches.size + 1
+  } else {
+    identical(@catches, was.catches)
+  }
+
+  claim every other, caught_at in was.catches { @catches.get(other) == caught_at }
+
+  // The player is never penalized for a furnishing that really does look different.
+  claim if @plan.drawing_at(item, time) != @plan.dusk[item] { result != :false_alarm }
+  claim @false_alarms.size == was.false_alarms.size + (if result == :false_alarm { 1 } else { 0 })
+
+  if @is_over(time) { return :too_late }
+  if @catches.has(item) { return :already_caught }
+  if has_begun(@plan, item, time) {
+    @catches[item] = time
+    return :caught
+  }
+
+  if @false_alarms.any(guess => guess.item == item and time - guess.time < slip_time) {
+    return :slip
+  }
+
+  @false_alarms.push(Guess { item, time })
+  :false_alarm
+}

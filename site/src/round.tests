@@ -1,0 +1,45 @@
+import ./samples { accepted, square }
+
+// Of three squares, the first changes from 1 s and the second from 30 s. The third stays still.
+fn sample_round() -> Round {
+  var plan = Plan(List.filled_by(3, item => square(item * 2000, 0, 300)))
+  _ = plan.admit(accepted(0, square(0, 0, 300), square(500, 0, 300), start: 1000))
+  _ = plan.admit(accepted(1, square(2000, 0, 300), square(2500, 0, 300), start: 30_000))
+  Round(plan)
+}
+
+test "a change is claimed once, and keeps its first time" {
+  var round = sample_round()
+  expect round.guess(0, 5000) == :caught
+  expect round.guess(0, 9000) == :already_caught
+  expect round.catches.get(0) == 5000 and round.false_alarms.is_empty()
+}
+
+test "a change that hasn't begun is a false alarm, and can still be caught later" {
+  var round = sample_round()
+  expect round.guess(1, 30_000) == :false_alarm
+  expect round.guess(1, 30_001) == :caught
+}
+
+test "a double click is one false alarm" {
+  var round = sample_round()
+  expect round.guess(2, 5000) == :false_alarm
+  expect round.guess(2, 6999) == :slip
+  expect round.guess(2, 7000) == :false_alarm
+}
+
+test "the fifth false alarm ends the night" {
+  var round = sample_round()
+  for n in 1..=5 { expect round.guess(2, n * 3000) == :false_alarm }
+  expect round.has_woken_sleeper()
+  expect round.guess(0, 20_000) == :too_late
+}
+
+test "the night ends at dawn, or when nothing is left to catch" {
+  var round = sample_round()
+  expect round.guess(0, night.length) == :too_late
+  expect round.guess(0, 40_000) == :caught
+  expect not round.is_over(40_000)
+  expect round.guess(1, 41_000) == :caught
+  expect round.is_over(41_000)
+}
