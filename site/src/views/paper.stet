@@ -1,0 +1,28 @@
+// Puts cut-out shapes on the screen.
+import ../color { Color }
+import ../drawing { Shape }
+import ../geometry { to_units }
+import ../snore { Breath }
+
+// Each corner moves with the breath.
+pub view BentShapes(shapes: [Shape], breath: Breath) {
+  for i, shape in shapes key i {
+    <Polygon color={shape.color} points={bent_points(shape, breath)}/>
+  }
+}
+
+view Polygon(color: Color, points: Str) {
+  <polygon fill="rgb({color.red} {color.green} {color.blue})" points={points}/>
+}
+
+fn bent_points(shape: Shape, breath: Breath) -> Text {
+  var points = ""
+  for corner in shape.corners {
+    (x, y) = breath.bend(to_units(corner.x), to_units(corner.y))
+    points.add("{to_tenths(x)},{to_tenths(y)} ")
+  }
+
+  points
+}
+
+fn to_tenths(length: F64) -> F64 { (length * 10.0).round() / 10.0 }
