@@ -4,8 +4,8 @@ import ../drawing { Shape }
 import ../geometry { to_units }
 import ../snore { Breath }
 
-// Each corner moves with the breath.
-pub view BentShapes(shapes: [Shape], breath: Breath) {
+// Each corner moves with the breath, if one is given.
+pub view Shapes(shapes: [Shape], breath: Breath = Breath {}) {
   for i, shape in shapes key i {
     <Polygon color={shape.color} points={bent_points(shape, breath)}/>
   }

@@ -1,0 +1,71 @@
+// Everything in the house that can change.
+import ./art/kitchen
+import ./art/parlor
+import ./color { Color }
+import ./drawing { Shape }
+import ./rooms { Room }
+
+// What a furnishing has room to do. One that holds something up, or hangs, has to stay put.
+pub type Leeway = stays | shrinks | creeps(units: Int)
+
+pub type Sketch = fn(Color, Bool) -> List<Shape>
+
+// `x` is from the middle of the house, and `height` from the room's floor.
+pub table Furnishing | label: Str          | room: Room | x: Int | height: Int | leeway: Leeway {
+  stove              | "stove"             | :kitchen   | -395   | 0           | :stays
+  kettle             | "kettle"            | :kitchen   | -420   | 90          | :creeps(44)
+  pans               | "pan rack"          | :kitchen   | -398   | 146         | :stays
+  dining_table       | "table"             | :kitchen   | -248   | 0           | :stays
+  teapot             | "teapot"            | :kitchen   | -284   | 70          | :shrinks
+  cake               | "cake"              | :kitchen   | -212   | 70          | :shrinks
+  window             | "kitchen window"    | :kitchen   | -292   | 128         | :creeps(80)
+  dresser            | "dresser"           | :kitchen   | -103   | 0           | :shrinks
+  tall_clock         | "grandfather clock" | :parlor    | 16     | 0           | :shrinks
+  armchair           | "armchair"          | :parlor    | 112    | 0           | :shrinks
+  seascape           | "seascape"          | :parlor    | 125    | 122         | :creeps(125)
+  cat                | "cat"               | :parlor    | 207    | 0           | :shrinks
+  fern               | "fern"              | :parlor    | 280    | 0           | :shrinks
+  fireplace          | "fireplace"         | :parlor    | 389    | 0           | :stays
+  vase               | "vase"              | :parlor    | 355    | 110         | :shrinks
+  candlestick        | "candlestick"       | :parlor    | 420    | 110         | :shrinks
+}
+
+pub table Furnishing.sketch(self) -> Sketch {
+  :stove        => kitchen.stove
+  :kettle       => kitchen.kettle
+  :pans         => kitchen.pans
+  :dining_table => kitchen.dining_table
+  :teapot       => kitchen.teapot
+  :cake         => kitchen.cake
+  :window       => kitchen.window
+  :dresser      => kitchen.dresser
+  :tall_clock   => parlor.grandfather_clock
+  :armchair     => parlor.armchair
+  :seascape     => parlor.seascape
+  :cat          => parlor.cat
+  :fern         => parlor.fern
+  :fireplace    => parlor.fireplace
+  :vase         => parlor.vase
+  :candlestick  => parlor.candlestick
+}
+
+// What to say when a furnishing gains the detail that its sketch can leave out, and when it loses
+// it.
+pub table Furnishing.detail_stories(self) -> (Str, Str) {
+  :stove        => ("lit itself", "went out")
+  :kettle       => ("grew a handle", "lost its handle")
+  :pans         => ("gained a pan", "lost a pan")
+  :dining_table => ("let its cloth down", "hitched its cloth up")
+  :teapot       => ("grew a spout and a handle", "lost its spout and handle")
+  :cake         => ("grew a second tier", "lost its top tier")
+  :window       => ("lowered its blind", "raised its blind")
+  :dresser      => ("gained three plates", "lost its plates")
+  :tall_clock   => ("grew a pendulum", "lost its pendulum")
+  :armchair     => ("grew arms", "lost its arms")
+  :seascape     => ("gained a ship", "lost its ship")
+  :cat          => ("sat up", "lay down")
+  :fern         => ("grew two fronds", "lost two fronds")
+  :fireplace    => ("lit itself", "went out")
+  :vase         => ("burst into flower", "lost its flowers")
+  :candlestick  => ("grew two branches", "lost two branches")
+}
