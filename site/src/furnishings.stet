@@ -1,4 +1,6 @@
 // Everything in the house that can change.
+import ./art/bathroom
+import ./art/bedroom
 import ./art/kitchen
 import ./art/parlor
 import ./color { Color }
@@ -28,6 +30,20 @@ pub table Furnishing | label: Str          | room: Room | x: Int | height: Int |
   fireplace          | "fireplace"         | :parlor    | 389    | 0           | :stays
   vase               | "vase"              | :parlor    | 355    | 110         | :shrinks
   candlestick        | "candlestick"       | :parlor    | 420    | 110         | :shrinks
+  wardrobe           | "wardrobe"          | :bedroom   | -398   | 0           | :shrinks
+  nightstand         | "nightstand"        | :bedroom   | -300   | 0           | :stays
+  lamp               | "lamp"              | :bedroom   | -300   | 60          | :shrinks
+  alarm_clock        | "alarm clock"       | :bedroom   | -295   | 142         | :shrinks
+  quilt              | "quilt"             | :bedroom   | -114   | 22          | :stays
+  portrait           | "portrait"          | :bedroom   | -205   | 130         | :creeps(125)
+  curtains           | "curtains"          | :bedroom   | 46     | 70          | :stays
+  slippers           | "slippers"          | :bedroom   | 10     | 0           | :creeps(70)
+  bathtub            | "bathtub"           | :bathroom  | 238    | 0           | :shrinks
+  duck               | "rubber duck"       | :bathroom  | 171    | 98          | :creeps(68)
+  bottles            | "bottles"           | :bathroom  | 205    | 162         | :shrinks
+  towel              | "towel"             | :bathroom  | 312    | 112         | :stays
+  basin              | "basin"             | :bathroom  | 402    | 0           | :shrinks
+  mirror             | "mirror"            | :bathroom  | 402    | 110         | :shrinks
 }
 
 pub table Furnishing.sketch(self) -> Sketch {
@@ -47,6 +63,20 @@ pub table Furnishing.sketch(self) -> Sketch {
   :fireplace    => parlor.fireplace
   :vase         => parlor.vase
   :candlestick  => parlor.candlestick
+  :wardrobe     => bedroom.wardrobe
+  :nightstand   => bedroom.nightstand
+  :lamp         => bedroom.lamp
+  :alarm_clock  => bedroom.alarm_clock
+  :quilt        => bedroom.quilt
+  :portrait     => bedroom.portrait
+  :curtains     => bedroom.curtains
+  :slippers     => bedroom.slippers
+  :bathtub      => bathroom.bathtub
+  :duck         => bathroom.duck
+  :bottles      => bathroom.bottles
+  :towel        => bathroom.towel
+  :basin        => bathroom.basin
+  :mirror       => bathroom.mirror
 }
 
 // What to say when a furnishing gains the detail that its sketch can leave out, and when it loses
@@ -68,4 +98,18 @@ pub table Furnishing.detail_stories(self) -> (Str, Str) {
   :fireplace    => ("lit itself", "went out")
   :vase         => ("burst into flower", "lost its flowers")
   :candlestick  => ("grew two branches", "lost two branches")
+  :wardrobe     => ("opened its door", "shut its door")
+  :nightstand   => ("gained a pile of books", "lost its books")
+  :lamp         => ("grew a shade", "lost its shade")
+  :alarm_clock  => ("grew bells", "lost its bells")
+  :quilt        => ("broke out in patches", "lost its patches")
+  :portrait     => ("grew a beard", "lost its beard")
+  :curtains     => ("drew themselves shut", "drew themselves open")
+  :slippers     => ("grew ears", "lost their ears")
+  :bathtub      => ("filled with bubbles", "lost its bubbles")
+  :duck         => ("put on a hat", "lost its hat")
+  :bottles      => ("went from two to three", "went from three to two")
+  :towel        => ("got longer", "got shorter")
+  :basin        => ("grew a pedestal", "lost its pedestal")
+  :mirror       => ("grew golden rays", "lost its golden rays")
 }

@@ -90,7 +90,7 @@ fn floors() -> List<Shape> {
 }
 
 fn shelves() -> List<Shape> {
-  shelf(-295, 378, 60) + shelf(205, 392, 90) + shelf(205, 336, 118)
+  shelf(-295, 378, 60) + shelf(205, 398, 90) + shelf(205, 334, 118)
 }
 
 fn shelf(x: Int, height: Int, width: Int) -> List<Shape> {
