@@ -8,5 +8,5 @@ task breathe {
 }
 
 view Page() {
-  <main><House time={0} breath={snore.breath_at(@time, :foghorn)}/></main>
+  <main><House time={0} breath={snore.breath_at(@time, :foghorn)} is_awake={false}/></main>
 }

@@ -9,3 +9,9 @@ test "the cottage moves" {
   wait(1s)
   expect tab.attribute(chimney, "points") != at_rest
 }
+
+test "the sleeper's mouth opens as he breathes in" {
+  tab = open_tab("/")
+  wait(1700ms)
+  expect (tab.attribute(css(".mouth"), "ry")?.to_float() else 0.0) > 8.0
+}

@@ -94,7 +94,7 @@ pub fn cello(paint: Color, has_bow: Bool) -> List<Shape> {
     polygon(ink, "-6,60 6,60 3,146 -3,146"),
     block(cream, 0, 22, 2, 124),
   ]
-  bow = part(has_bow, 0, 52, [line(ink, 6, "-38,34 38,78"), line(cream, 3, "-36,29 39,72")])
+  bow = part(has_bow, 0, 52, [line(oak, 6, "-38,34 38,78"), line(cream, 3, "-36,29 39,72")])
   body + holes + neck + [polygon(ink, "-6,34 6,34 0,12")] + bow
 }
 

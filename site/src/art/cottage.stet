@@ -19,10 +19,10 @@ pub fn shapes() -> List<Shape> {
 
 fn chimney() -> List<Shape> {
   [
-    block(brick, 300, 680, 56, 96),
-    block(shade(brick), 288, 752, 22, 8),
-    block(shade(brick), 313, 738, 20, 8),
-    block(tint(brick), 300, 772, 70, 12),
+    block(brick, 390, 620, 56, 106),
+    block(shade(brick), 378, 702, 22, 8),
+    block(shade(brick), 403, 688, 20, 8),
+    block(tint(brick), 390, 722, 70, 12),
   ]
 }
 

@@ -7,13 +7,16 @@ import ../night { Time }
 import ../snore { Breath }
 import ./outdoors { Outdoors }
 import ./paper { Shapes }
+import ./sleeper { Sleeper, Zeds }
 
 live building = cottage.shapes()
 
-pub view House(time: Time, breath: Breath) {
+pub view House(time: Time, breath: Breath, is_awake: Bool) {
   <svg class="house" viewBox="-620 -860 1240 900" role="group" aria-label="The cottage">
     <Outdoors time={time}/>
     <g class="building"><Shapes shapes={@building} breath={breath}/></g>
+    <Sleeper breath={breath} is_awake={is_awake}/>
+    if not is_awake { <Zeds breath={breath} time={time}/> }
     for item, furnishing in Furnishing.all key item {
       <Piece
         furnishing={furnishing}
