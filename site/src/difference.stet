@@ -11,7 +11,7 @@ const cell_side = 3
 const clear_contrast = 60
 
 // A change is plain if it alters this many square units, which is about the size of the rubber
-// duck's body.
+// duck's hat.
 pub const plain_area = 400
 
 // How many square units look clearly different, when each drawing is seen against the wall.
