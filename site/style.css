@@ -2,4 +2,70 @@
 
 @palette { color: #f0b840 }
 
-.house { display: block; width: 100%; height: 100dvh; fill-rule: evenodd }
+:root {
+  --background: #14132b;
+  --foreground: #fcf1d8;
+  --card: #1e1c3d;
+  --popover: #1e1c3d;
+  --muted: #28254d;
+  --muted-foreground: #b9b3d6;
+  --accent: #322e5e;
+  --secondary: #2e2a58;
+  --input: #6f69a8;
+  --border: #37335f;
+  --caught: #ffd65c;
+  --missed: #ff8f9c;
+  --font-heading: "Iowan Old Style", "Palatino Linotype", Palatino, Georgia, serif;
+  --font-size: 1rem;
+  --radius: 0.7rem;
+}
+
+/* The rules decide what's inside a polygon in the same way. */
+polygon { fill-rule: evenodd }
+
+/* The house fills the window, with a panel beside it. */
+main { display: grid; grid-template-columns: minmax(0, 1fr) 22rem }
+.stage { display: grid; grid-template: minmax(0, 1fr) / minmax(0, 1fr); height: 100dvh }
+.panel { display: flex; flex-direction: column; gap: 1.25rem; padding: 1.5rem }
+.panel :is(h1, h2, h3, p, ol) { margin: 0 }
+
+h1 { font-size: 1.6rem; line-height: 1.05 }
+.panel:has(.lead) h1 { font-size: 3.2rem }
+h3 { font: 600 1rem var(--font-sans) }
+.eyebrow { color: var(--caught); font-size: 0.8rem; letter-spacing: 0.12em; line-height: 2.25rem; text-transform: uppercase }
+.lead { font: italic 1.3rem / 1.35 var(--font-heading) }
+.figure { font-family: var(--font-heading); font-size: 2.6rem; font-variant-numeric: lining-nums tabular-nums; line-height: 1.1 }
+.choice { --gap: 0.5rem }
+.grand { height: 3.25rem; font-size: 1.1rem; font-weight: 600 }
+.segmented { display: flex; width: 100% }
+.segmented button { flex: 1 }
+
+.steps { display: grid; gap: 0.75rem; padding-left: 1.25rem; color: var(--muted-foreground) }
+.steps strong { color: var(--foreground) }
+.steps ::marker { color: var(--caught); font-weight: 600 }
+
+.news { min-height: 3lh; font: italic 1.15rem / 1.35 var(--font-heading) }
+.thumbnail { box-sizing: border-box; width: 100%; aspect-ratio: 1; padding: 0.5rem; border-radius: var(--radius) }
+.trophies { display: grid; grid-template-columns: repeat(3, minmax(0, 1fr)); gap: 0.5rem }
+
+.trophies span {
+  display: grid;
+  place-content: center;
+  aspect-ratio: 1;
+  border: 2px dashed var(--border);
+  border-radius: var(--radius);
+  color: #5d5890;
+  font: 1.6rem var(--font-heading);
+}
+
+.patience .end { display: flex; gap: 0.3rem; color: #5d5890 }
+.rung svg { color: var(--missed); fill: currentColor }
+
+@media (max-width: 60rem) {
+  main { grid-template-columns: minmax(0, 1fr) }
+  .stage { height: auto; max-height: 100dvh }
+  .panel { gap: 1rem; padding: 1rem }
+  .panel:has(.lead) h1 { font-size: 1.9rem }
+  .news { min-height: 2lh }
+  .trophies { grid-template-columns: repeat(auto-fill, minmax(3.75rem, 1fr)) }
+}

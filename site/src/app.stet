@@ -1,12 +1,21 @@
-import ./snore
+import ./game
+import ./views/dusk { DuskPanel }
 import ./views/house { House }
-
-var time = 0
-
-task breathe {
-  loop { @time = (await Window.next_frame()).to_int() else 0 }
-}
+import ./views/watch { WatchPanel }
 
 view Page() {
-  <main><House time={0} breath={snore.breath_at(@time, :foghorn)} is_awake={false}/></main>
+  <main class="dark">
+    <div class="stage"><House time={game.time}/></div>
+    <aside class="panel">
+      <header>
+        <p class="eyebrow">"Night no. {game.number}"</p>
+        <h1>"The House That Snores"</h1>
+      </header>
+      match game.phase {
+        :dusk => <DuskPanel/>
+        :night | :paused => <WatchPanel/>
+        :dawn => <button on.click={game.next_night()}>"Another night"</button>
+      }
+    </aside>
+  </main>
 }

@@ -1,17 +1,113 @@
-import test_tabs { css, open_tab, wait }
+import test_tabs { BrowserTab, css, open_tab, role, wait }
+import ./playing { clock_color, number_in, open_night, piece, start_night, window_edge }
 
 with test_tabs
 
-test "the cottage moves" {
-  tab = open_tab("/")
-  chimney = css(".building polygon:first-child")
-  at_rest = tab.attribute(chimney, "points")
-  wait(1s)
-  expect tab.attribute(chimney, "points") != at_rest
+fn tallies(tab: BrowserTab) -> List<Text> { tab.texts(css(".panel h3")) }
+
+fn chimney(tab: BrowserTab) -> Text? {
+  tab.attribute(css(".building polygon:first-child"), "points")
 }
 
-test "the sleeper's mouth opens as he breathes in" {
-  tab = open_tab("/")
-  wait(1700ms)
-  expect (tab.attribute(css(".mouth"), "ry")?.to_float() else 0.0) > 8.0
+test "the house is still until the lights go out, and clicks before then don't count" {
+  tab = open_night()
+  at_rest = chimney(tab)
+  tab.click(piece("cat"))
+  wait(2s)
+  expect chimney(tab) == at_rest
+
+  tab.click("Lights out")
+  wait(1800ms)
+  expect chimney(tab) != at_rest
+  expect number_in(tab, css(".mouth"), "ry") > 6.0
+  expect tallies(tab) == ["0 of 9 caught", "0 of 5 false alarms"]
+}
+
+test "a foghorn snores harder than a whiffler" {
+  tab = open_night()
+
+  // At 1.8 s, the breath is just past its peak.
+  (snorer, gape) = each(("Whiffler", 4.3), ("Foghorn", 8.6))
+  tab.click(snorer)
+  tab.click("Lights out")
+  wait(1800ms)
+  expect (number_in(tab, css(".mouth"), "ry") - gape).abs() < 0.2
+}
+
+test "furnishings change gradually, and the night ends after 96 seconds" {
+  set_time_limit(120s)
+  tab = start_night()
+  expect window_edge(tab) == -15.0 and clock_color(tab) == "rgb(245 200 76)"
+  wait(51_400ms)
+  expect (window_edge(tab) + 90.0).abs() < 2.0
+  expect tab.texts(role(:timer)) == ["2:15 am"]
+  wait(44s)
+  expect window_edge(tab) == -165.0 and clock_color(tab) == "rgb(232 93 85)"
+  expect not tab.is_visible("Another night")
+  wait(1s)
+  expect tab.is_visible("Another night")
+}
+
+test "a change can be claimed only once" {
+  tab = start_night()
+  wait(3s)
+  tab.click("stove")
+  expect tab.texts(css(".news")) == ["You caught the stove!"]
+  tab.click("stove")
+  expect tab.texts(css(".news")) == ["You've already caught the stove."]
+  expect tallies(tab) == ["1 of 9 caught", "0 of 5 false alarms"]
+  expect tab.count(css(".halo.caught")) == 1 and tab.count(css(".trophies .thumbnail")) == 1
+}
+
+test "the keyboard can catch a change" {
+  tab = start_night()
+  wait(3s)
+  tab.press_in("stove", each("enter", "space"))
+  expect tallies(tab) == ["1 of 9 caught", "0 of 5 false alarms"]
+}
+
+test "a double click on something that hasn't changed is one false alarm" {
+  tab = start_night()
+  tab.double_click("cello")
+  expect tab.texts(css(".news")) == ["Nothing has happened to the cello so far. He stirs…"]
+  expect tallies(tab) == ["0 of 9 caught", "1 of 5 false alarms"]
+  expect tab.count(css(".rung")) == 1
+}
+
+test "five false alarms end the night, and the next one starts afresh" {
+  tab = start_night()
+  wait(1s)
+  for label in ["stove", "cat", "fern", "vase", "lamp", "towel"] { tab.click(label) }
+  tab.click("Another night")
+  expect tab.texts(css(".eyebrow")) != ["Night no. 1"]
+  tab.click("Lights out")
+  expect tallies(tab) == ["0 of 9 caught", "0 of 5 false alarms"]
+  expect tab.texts(role(:timer)) == ["10:00 pm"]
+  expect tab.has_text(css(".news"), "Click anything")
+}
+
+test "a pause stops the night and hides the furniture" {
+  tab = start_night()
+  wait(2500ms)
+  tab.click("Pause")
+  wait(30s)
+  expect tab.count(css(".piece")) == 0
+  tab.click("Keep watching")
+  expect tab.count(css(".piece")) == 43 and tab.texts(role(:timer)) == ["10:10 pm"]
+}
+
+test "the night waits while its tab is hidden" {
+  tab = start_night()
+  wait(2300ms)
+  tab.hide()
+  wait(5m)
+  tab.show()
+  wait(200ms)
+  expect tab.texts(role(:timer)) == ["10:10 pm"]
+}
+
+test "any address gives a night to play" {
+  tab = open_tab(each("/", "/?night=soon", "/?night=-3", "/?night=9223372036854775807"))
+  tab.click("Lights out")
+  expect tallies(tab) == ["0 of 9 caught", "0 of 5 false alarms"]
 }

@@ -1,36 +1,74 @@
-// The cutaway cottage.
+// The cutaway cottage, with everything in it.
 import ../art/cottage
-import ../drawing { Drawing }
 import ../furnishings { Furnishing }
-import ../look { Look, Paint, draw }
+import ../game
 import ../night { Time }
-import ../snore { Breath }
 import ./outdoors { Outdoors }
-import ./paper { Shapes }
+import ./paper { Frame, Shapes }
 import ./sleeper { Sleeper, Zeds }
+
+// Changes are so slow that it's enough to redraw them after this many milliseconds.
+const redraw_time = 100
 
 live building = cottage.shapes()
 
-pub view House(time: Time, breath: Breath, is_awake: Bool) {
-  <svg class="house" viewBox="-620 -860 1240 900" role="group" aria-label="The cottage">
-    <Outdoors time={time}/>
-    <g class="building"><Shapes shapes={@building} breath={breath}/></g>
-    <Sleeper breath={breath} is_awake={is_awake}/>
-    if not is_awake { <Zeds breath={breath} time={time}/> }
-    for item, furnishing in Furnishing.all key item {
-      <Piece
-        furnishing={furnishing}
-        drawing={draw(furnishing, Look { paint: Paint.all[item % 6] })}
-        breath={breath}
-      />
+pub view House(time: Time) {
+  live slow_time: Time = time - time % redraw_time
+  live is_awake = game.phase is :dusk | :dawn
+
+  <svg class="house" viewBox="-590 -845 1180 885" role="group" aria-label="The cottage">
+    <Outdoors time={@slow_time}/>
+    <g class="building"><Shapes shapes={@building} breath={game.breath}/></g>
+    <Sleeper breath={game.breath} is_awake={@is_awake}/>
+    if not @is_awake { <Zeds breath={game.breath} time={time}/> }
+    if game.phase == :night { <Halos time={@slow_time}/> }
+
+    // A pause empties the house, so that it can't be used for a long, still look.
+    if game.phase != :paused {
+      for furnishing in Furnishing.all { <Piece furnishing={furnishing} time={@slow_time}/> }
     }
   </svg>
 }
 
-view Piece(furnishing: Furnishing, drawing: Drawing, breath: Breath) {
-  live center = drawing.bounds().center()
+view Piece(furnishing: Furnishing, time: Time) {
+  live item = Int(furnishing)
 
-  <g aria-label={furnishing.label} transform={breath.near(@center).text()}>
-    <Shapes shapes={drawing.shapes}/>
+  // For a furnishing that stays the same, time stands still, which saves redrawing it.
+  live own_time: Time = if game.round.plan.change_of(@item) is none { 0 } else { time }
+  live drawing = game.round.plan.drawing_at(@item, @own_time)
+  live bounds = @drawing.bounds()
+  live is_in_play = game.phase == :night
+
+  <g
+    class="piece"
+    role={if @is_in_play { "button" } else { "img" }}
+    tabindex={if @is_in_play { 0 }}
+    aria-label={furnishing.label}
+    transform={game.breath.near(@bounds.center()).text()}
+    on.click={game.guess(furnishing)}
+    on.keydown.enter={game.guess(furnishing)}
+    on.keydown.space.prevent={game.guess(furnishing)}
+  >
+    <Frame class="target" bounds={@bounds} margin={0.0}/>
+    <Shapes shapes={@drawing.shapes}/>
   </g>
+}
+
+// These go behind all of the furnishings, where they can't hide a change.
+view Halos(time: Time) {
+  for item in game.round.catches.keys() { <Halo item={item} time={time} is_caught={true}/> }
+  for i, guess in game.round.false_alarms key i {
+    <Halo item={guess.item} time={0} is_caught={false}/>
+  }
+}
+
+view Halo(item: Size, time: Time, is_caught: Bool) {
+  live bounds = game.round.plan.drawing_at(item, time).bounds()
+
+  <Frame
+    class={if is_caught { "halo caught" } else { "halo mistaken" }}
+    bounds={@bounds}
+    margin={6.0}
+    transform={game.breath.near(@bounds.center()).text()}
+  />
 }

@@ -42,14 +42,14 @@ pub view Outdoors(time: Time) {
     }
     <Moon time={time}/>
   </g>
-  <circle cx="575" cy={-235.0 + 220.0 * @darkness} r="58" fill="#fff0b8"/>
+  <circle cx="548" cy={-235.0 + 220.0 * @darkness} r="58" fill="#fff0b8"/>
   <Garden time={time}/>
 }
 
 view Moon(time: Time) {
   live share = F64(time) / F64(night.length)
 
-  <g transform="translate({1080.0 * @share - 520.0} {-730.0 - 110.0 * (pi * @share).sin()})">
+  <g transform="translate({1000.0 * @share - 500.0} {-730.0 - 110.0 * (pi * @share).sin()})">
     <circle r="62" fill-opacity="0.06"/>
     <path d="M 8 -38 A 39 39 0 1 0 34 19 A 33 33 0 0 1 8 -38 Z"/>
   </g>
@@ -65,7 +65,7 @@ view Garden(time: Time) {
   />
   <g fill="rgb({@grass.red} {@grass.green} {@grass.blue})">
     <rect x="-3000" y="-2" width="6000" height="3000"/>
-    for x in [-860, -720, -585, 640, 790] {
+    for x in [-860, -720, -560, 610, 790] {
       <path
         transform="translate({x} 0) scale({0.8 + F64(x.abs() % 7) / 12.0})"
         d="M -6 0 V -24 H -52 L -24 -78 H -40 L -16 -126 H -28 L 0 -190 L 28 -126 H 16 L 40 -78 H 24 L 52 -24 H 6 V 0 Z"

@@ -1,7 +1,7 @@
 // Puts cut-out shapes on the screen.
 import ../color { Color }
 import ../drawing { Shape }
-import ../geometry { to_units }
+import ../geometry { Bounds, to_units }
 import ../snore { Breath }
 
 // Each corner moves with the breath, if one is given.
@@ -26,3 +26,29 @@ fn bent_points(shape: Shape, breath: Breath) -> Text {
 }
 
 fn to_tenths(length: F64) -> F64 { (length * 10.0).round() / 10.0 }
+
+// A rounded box, `margin` units outside the bounds.
+pub view Frame(bounds: Bounds, margin: F64, ...rect) {
+  <rect
+    x={to_units(bounds.left) - margin}
+    y={to_units(bounds.top) - margin}
+    width={to_units(bounds.width()) + 2.0 * margin}
+    height={to_units(bounds.height()) + 2.0 * margin}
+    rx="9"
+    ...
+  />
+}
+
+// A picture of one furnishing by itself.
+pub view Thumbnail(shapes: [Shape], bounds: Bounds, wall: Color) {
+  live (x, y) = (to_units(bounds.left), to_units(bounds.top))
+
+  <svg
+    class="thumbnail"
+    aria-hidden="true"
+    viewBox="{@x} {@y} {to_units(bounds.width())} {to_units(bounds.height())}"
+    style.background-color="rgb({wall.red} {wall.green} {wall.blue})"
+  >
+    <Shapes shapes={shapes}/>
+  </svg>
+}

@@ -1,0 +1,40 @@
+// Steps for the page's tests. They play night 1, whose changes begin at these times:
+//
+//      0.0 s  stove         large   downstairs  went out
+//      4.5 s  alarm clock   small   upstairs    turned from yellow to red
+//      9.0 s  curtains      large   upstairs    drew themselves shut
+//     13.5 s  basin         medium  upstairs    turned from green to yellow
+//     18.0 s  top hat       small   attic       shrank
+//     22.5 s  seascape      medium  downstairs  gained a ship
+//     27.0 s  round window  medium  attic       crept to the left
+//     31.5 s  cake          small   downstairs  shrank
+//     36.0 s  cello         large   attic       lost its bow
+import test_tabs { BrowserTab, css, open_tab }
+
+pub fn open_night() -> BrowserTab {
+  tab = open_tab("/?night=1")
+  tab.set_frame_rate(5)
+  tab
+}
+
+pub fn start_night() -> BrowserTab {
+  tab = open_night()
+  tab.click("Lights out")
+  tab
+}
+
+pub fn piece(label: Str, inside: Str = "") -> Text { css(".piece[aria-label='{label}'] {inside}") }
+
+pub fn number_in(tab: BrowserTab, target: Str, attribute: Str) -> F64 {
+  tab.attribute(target, attribute)?.to_float() else panic("the attribute isn't a number")
+}
+
+// Where the round window's left edge is. It creeps from -15 to -165.
+pub fn window_edge(tab: BrowserTab) -> F64 {
+  number_in(tab, piece("round window", inside: "rect"), "x")
+}
+
+// The color of the alarm clock's case.
+pub fn clock_color(tab: BrowserTab) -> Text? {
+  tab.attribute(piece("alarm clock", inside: "polygon:nth-of-type(5)"), "fill")
+}

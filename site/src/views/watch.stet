@@ -1,0 +1,74 @@
+// The panel during the night.
+import icons { Icon }
+import widgets/dialog
+import ../game
+import ../night
+import ../round { patience }
+import ../wording
+import ./paper { Thumbnail }
+
+pub view WatchPanel() {
+  live second: night.Time = game.time - game.time % 1000
+
+  <div class="stack choice">
+    <h2 class="figure" role="timer">{night.clock_text(@second)}</h2>
+    <progress aria-label="The night so far" max={night.length} value={@second}></progress>
+  </div>
+  <p class="news" role="status">
+    if game.last_outcome is some(outcome) {
+      {wording.verdict_on(outcome.furnishing, outcome.verdict)}
+    } else {
+      "Click anything that seems different from when the night began."
+    }
+  </p>
+  <Catches/>
+  <Patience/>
+  <div class="row">
+    <button autofocus on.click={game.pause()}><Icon name={icons.pause}/>"Pause"</button>
+  </div>
+  if game.phase == :paused { <Pause/> }
+}
+
+view Catches() {
+  live changes = game.round.plan.changes.size
+  live caught = game.round.catches.keys()
+
+  <div class="stack choice">
+    <h3 class="tally">"{@caught.size} of {@changes} caught"</h3>
+    <div class="trophies">
+      for item in @caught {
+        change = game.round.plan.change_of(item) else continue
+        <Thumbnail
+          shapes={change.before.shapes}
+          bounds={change.before.bounds()}
+          wall={change.wall}
+        />
+      }
+      for _ in @caught.size..@changes { <span aria-hidden="true">"?"</span> }
+    </div>
+  </div>
+}
+
+view Patience() {
+  live used = game.round.false_alarms.size
+
+  <div class="row patience">
+    <h3>"{@used} of {patience} false alarms"</h3>
+    <span class="end">
+      for bell in 0..patience {
+        <span class.rung={bell < @used}><Icon name={icons.bell}/></span>
+      }
+    </span>
+  </div>
+}
+
+view Pause() {
+  <dialog.Dialog aria-label="Paused" on.close={game.fall_asleep()}>
+    <h2>"He's holding his breath"</h2>
+    <p>"Nothing changes until you're back, and there's no peeking at the furniture."</p>
+    <div class="row">
+      <button class="primary" autofocus on.click={game.fall_asleep()}>"Keep watching"</button>
+      <button on.click={game.wake_up()}>"Skip to dawn"</button>
+    </div>
+  </dialog.Dialog>
+}

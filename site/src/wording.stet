@@ -1,0 +1,17 @@
+// The sentences that the page puts together.
+import ./change { Change }
+import ./furnishings { Furnishing }
+import ./round { Verdict }
+
+pub fn story_of(change: Change) -> Text {
+  "The {Furnishing.all[change.item].label} {change.story}."
+}
+
+pub fn verdict_on(furnishing: Furnishing, verdict: Verdict) -> Text {
+  match verdict {
+    :caught => "You caught the {furnishing.label}!"
+    :already_caught => "You've already caught the {furnishing.label}."
+    :false_alarm | :slip => "Nothing has happened to the {furnishing.label} so far. He stirs…"
+    :too_late => "The night is over."
+  }
+}
