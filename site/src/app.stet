@@ -1,11 +1,13 @@
 import ./game
+import ./replay
+import ./views/slider { Slider }
 import ./views/dusk { DuskPanel }
 import ./views/house { House }
 import ./views/watch { WatchPanel }
 
 view Page() {
   <main class="dark">
-    <div class="stage"><House time={game.time}/></div>
+    <Stage/>
     <aside class="panel">
       <header>
         <p class="eyebrow">"Night no. {game.number}"</p>
@@ -18,4 +20,17 @@ view Page() {
       }
     </aside>
   </main>
+}
+
+view Stage() {
+  var shows_marks = true
+  live is_dawn = game.phase == :dawn
+
+  <div class="stage">
+    <House
+      time={if @is_dawn { replay.time } else { game.time }}
+      shows_marks={@is_dawn and @shows_marks}
+    />
+    if @is_dawn { <Slider shows_marks={edit @shows_marks}/> }
+  </div>
 }

@@ -9,7 +9,7 @@
 //     27.0 s  round window  medium  attic       crept to the left
 //     31.5 s  cake          small   downstairs  shrank
 //     36.0 s  cello         large   attic       lost its bow
-import test_tabs { BrowserTab, css, open_tab }
+import test_tabs { BrowserTab, css, open_tab, wait }
 
 pub fn open_night() -> BrowserTab {
   tab = open_tab("/?night=1")
@@ -37,4 +37,22 @@ pub fn window_edge(tab: BrowserTab) -> F64 {
 // The color of the alarm clock's case.
 pub fn clock_color(tab: BrowserTab) -> Text? {
   tab.attribute(piece("alarm clock", inside: "polygon:nth-of-type(5)"), "fill")
+}
+
+pub fn skip_to_dawn(tab: BrowserTab) {
+  tab.click("Pause")
+  tab.click("Skip to dawn")
+}
+
+// Catches the stove after 10 s, the alarm clock after 7.5 s, the curtains after 6 s and the top hat
+// after 2 s, and misses the rest.
+pub fn catch_four() -> BrowserTab {
+  tab = start_night()
+  for (pause, label) in [(10s, "stove"), (2s, "alarm clock"), (3s, "curtains"), (5s, "top hat")] {
+    wait(pause)
+    tab.click(label)
+  }
+
+  skip_to_dawn(tab)
+  tab
 }

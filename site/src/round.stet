@@ -1,4 +1,5 @@
 // One night's play: a plan that stays fixed, and what the player has made of it.
+import ./change { Change }
 import ./night { Time }
 import ./plan { Plan }
 
@@ -69,4 +70,11 @@ pub fn Round.guess(edit self, item: Size, time: Time) -> Verdict {
 
   @false_alarms.push(Guess { item, time })
   :false_alarm
+}
+
+// How long a change had been going on when it was caught, or none if it never was.
+pub fn Round.delay_for(self, change: Change) -> Int? {
+  claim if @plan.changes.has(change) and result is some(delay) { 0 < delay <= night.length }
+
+  (try @catches.get(change.item)) - change.start
 }

@@ -15,3 +15,7 @@ pub fn verdict_on(furnishing: Furnishing, verdict: Verdict) -> Text {
     :too_late => "The night is over."
   }
 }
+
+pub fn seconds_text(milliseconds: Int) -> Text { "{(F64(milliseconds) / 1000.0).to_fixed(1)} s" }
+
+pub fn delay_text(delay: Int?) -> Text { delay.map(seconds_text) else "Missed" }

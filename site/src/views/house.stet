@@ -3,6 +3,7 @@ import ../art/cottage
 import ../furnishings { Furnishing }
 import ../game
 import ../night { Time }
+import ./marks { Marks }
 import ./outdoors { Outdoors }
 import ./paper { Frame, Shapes }
 import ./sleeper { Sleeper, Zeds }
@@ -12,7 +13,7 @@ const redraw_time = 100
 
 live building = cottage.shapes()
 
-pub view House(time: Time) {
+pub view House(time: Time, shows_marks: Bool) {
   live slow_time: Time = time - time % redraw_time
   live is_awake = game.phase is :dusk | :dawn
 
@@ -27,6 +28,7 @@ pub view House(time: Time) {
     if game.phase != :paused {
       for furnishing in Furnishing.all { <Piece furnishing={furnishing} time={@slow_time}/> }
     }
+    if shows_marks { <Marks/> }
   </svg>
 }
 

@@ -1,0 +1,6 @@
+.mark { color: var(--caught) }
+.mark.missed { color: var(--missed) }
+.frame { fill: none; stroke: currentColor; stroke-width: 3 }
+.missed .frame { stroke-dasharray: 9 6 }
+.tag { fill: currentColor; stroke: #231c33; stroke-width: 2 }
+text { fill: #231c33; font-size: 15px; font-weight: 700; text-anchor: middle }
