@@ -11,7 +11,10 @@
   --muted-foreground: #b9b3d6;
   --accent: #322e5e;
   --secondary: #2e2a58;
-  --input: #6f69a8;
+  --input: #7d77b8;
+  --sidebar: #1e1c3d;
+  --primary-text: #ffd65c;
+  --ring: #ffd65c;
   --border: #37335f;
   --caught: #ffd65c;
   --missed: #ff8f9c;
@@ -60,6 +63,11 @@ h3 { font: 600 1rem var(--font-sans) }
 
 .patience .end { display: flex; gap: 0.3rem; color: #5d5890 }
 .rung svg { color: var(--missed); fill: currentColor }
+
+.before-and-after { display: inline-grid; grid-template-columns: 3.75rem auto 3.75rem; align-items: center; gap: 0.2rem }
+.before-and-after .thumbnail { padding: 0.3rem }
+.biggest-miss { display: flex; align-items: center; gap: 0.75rem; font-size: 0.9rem; line-height: 1.3 }
+.biggest-miss small { display: block; color: var(--missed); font-weight: 600 }
 
 @media (max-width: 60rem) {
   main { grid-template-columns: minmax(0, 1fr) }

@@ -1,6 +1,7 @@
 import ./game
 import ./replay
 import ./views/slider { Slider }
+import ./views/dawn { DawnPanel }
 import ./views/dusk { DuskPanel }
 import ./views/house { House }
 import ./views/watch { WatchPanel }
@@ -16,7 +17,7 @@ view Page() {
       match game.phase {
         :dusk => <DuskPanel/>
         :night | :paused => <WatchPanel/>
-        :dawn => <button on.click={game.next_night()}>"Another night"</button>
+        :dawn => <DawnPanel/>
       }
     </aside>
   </main>

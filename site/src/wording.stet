@@ -1,7 +1,8 @@
 // The sentences that the page puts together.
 import ./change { Change }
 import ./furnishings { Furnishing }
-import ./round { Verdict }
+import ./night { Time, clock_text }
+import ./round { Round, Verdict }
 
 pub fn story_of(change: Change) -> Text {
   "The {Furnishing.all[change.item].label} {change.story}."
@@ -19,3 +20,10 @@ pub fn verdict_on(furnishing: Furnishing, verdict: Verdict) -> Text {
 pub fn seconds_text(milliseconds: Int) -> Text { "{(F64(milliseconds) / 1000.0).to_fixed(1)} s" }
 
 pub fn delay_text(delay: Int?) -> Text { delay.map(seconds_text) else "Missed" }
+
+pub fn ending(round: Round, time: Time) -> Text {
+  if round.has_woken_sleeper() { return "Your false alarms woke him at {clock_text(time)}." }
+  alarms = round.false_alarms.size.with_noun("false alarm", "false alarms")
+  if round.is_all_caught() { return "All of them by {clock_text(time)}, with {alarms}!" }
+  "You watched until {clock_text(time)}, with {alarms}."
+}

@@ -1,0 +1,57 @@
+// The figures for the morning: how quickly changes were caught, by size and by floor.
+import ./bulk { Bulk, bulk_of }
+import ./change { Change }
+import ./furnishings { Furnishing }
+import ./rooms { Floor }
+import ./round { Round }
+
+// What became of one change. It has no `delay` if it was missed.
+pub data Sighting { bulk: Bulk, floor: Floor, delay: Int? }
+
+// One row of a comparison.
+pub data Group { label: Text, delays: List<Int>, missed: Int }
+
+pub fn sightings(round: Round) -> List<Sighting> {
+  round.plan.changes.map(change => {
+    furnishing = Furnishing.all[change.item]
+    Sighting {
+      bulk: bulk_of(furnishing),
+      floor: furnishing.room.floor,
+      delay: round.delay_for(change),
+    }
+  })
+}
+
+pub fn by_size(all: [Sighting]) -> List<Group> {
+  Bulk.all.map(bulk => group(bulk.label, all.filter(sighting => sighting.bulk == bulk)))
+}
+
+pub fn by_floor(all: [Sighting]) -> List<Group> {
+  Floor.all.map(floor => group(floor.label, all.filter(sighting => sighting.floor == floor)))
+}
+
+fn group(label: Str, members: [Sighting]) -> Group {
+  delays = members.filter_map(sighting => sighting.delay)
+  Group { label, delays, missed: members.size - delays.size }
+}
+
+// A miss has no time, so it's counted beside the average and not in it.
+pub fn Group.average(self) -> Int? {
+  if @delays.is_empty() { none } else { @delays.sum() / @delays.size }
+}
+
+// The missed change that altered most of the picture.
+pub fn biggest_miss(round: Round) -> Change? {
+  claim (result is none) == round.is_all_caught()
+  claim if result is some(miss) {
+    round.plan.changes.has(miss)
+      and not round.catches.has(miss.item)
+      and every change in round.plan.changes {
+        round.catches.has(change.item) or change.area <= miss.area
+      }
+  }
+
+  round.plan.changes
+    .filter(change => not round.catches.has(change.item))
+    .max_by(change => change.area)
+}

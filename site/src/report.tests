@@ -1,0 +1,53 @@
+import test_tabs { BrowserTab, css, wait }
+import ./playing { catch_four, skip_to_dawn, start_night }
+
+with test_tabs
+
+fn chart(by: Str, inside: Str) -> Text { css("figure[aria-label$='{by}'] {inside}") }
+fn style_of(tab: BrowserTab, target: Str) -> Text { tab.attribute(target, "style") else "" }
+
+test "dawn compares the detection times by size and by floor" {
+  tab = catch_four()
+  expect tab.texts(css(".verdict"))
+    == ["4 of 9 caught You watched until 11:40 pm, with 0 false alarms."]
+  expect tab.texts(chart("size", "li")) == ["Large 8.0 s 2/3", "Medium – 0/3", "Small 4.8 s 2/3"]
+  expect tab.texts(chart("floor", "li"))
+    == ["Attic 2.0 s 1/3", "Upstairs 6.8 s 2/3", "Downstairs 10.0 s 1/3"]
+
+  // The large ones took 10 and 6 of the night's 96 seconds.
+  expect style_of(tab, chart("size", "li:first-child .bar")).contains("8.3%")
+  expect style_of(tab, chart("size", ".dot[title='10.0 s']")).contains("10.4%")
+  expect style_of(tab, chart("size", ".dot[title='6.0 s']")).contains("6.3%")
+  expect tab.count(chart("size", ".dot")) == 4 and tab.count(chart("size", ".bar")) == 2
+
+  // The curtains changed more, but they were caught.
+  expect tab.has_text(css(".biggest-miss"), "The round window crept to the left.")
+}
+
+test "a night with no catches has no averages" {
+  tab = start_night()
+  tab.click("cat")
+  skip_to_dawn(tab)
+  expect tab.texts(css(".verdict"))
+    == ["0 of 9 caught You watched until 10:00 pm, with 1 false alarm."]
+  expect tab.texts(chart("size", "li")) == ["Large – 0/3", "Medium – 0/3", "Small – 0/3"]
+  expect tab.has_text(css(".biggest-miss"), "The curtains drew themselves shut.")
+}
+
+test "catching all nine brings the dawn at once" {
+  set_time_limit(120s)
+  tab = start_night()
+  wait(37s)
+  for label in ["stove", "alarm clock", "curtains", "basin", "top hat"] { tab.click(label) }
+  for label in ["seascape", "round window", "cake", "cello"] { tab.click(label) }
+  expect tab.texts(css(".verdict"))
+    == ["9 of 9 caught All of them by 1:05 am, with 0 false alarms!"]
+  expect tab.count(css(".biggest-miss")) == 0
+}
+
+test "dawn says so if the sleeper was woken" {
+  tab = start_night()
+  wait(3s)
+  for label in ["cat", "fern", "vase", "lamp", "towel"] { tab.click(label) }
+  expect tab.texts(css(".verdict")) == ["0 of 9 caught Your false alarms woke him at 10:15 pm."]
+}

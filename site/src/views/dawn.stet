@@ -1,0 +1,36 @@
+// The panel in the morning.
+import icons { Icon }
+import ../change { Change }
+import ../game
+import ../report
+import ../wording
+import ./comparison { Comparison }
+import ./paper { Thumbnail }
+
+pub view DawnPanel() {
+  live sightings = report.sightings(game.round)
+
+  <div class="verdict" role="status">
+    <h2 class="figure">"{game.round.catches.size} of {game.round.plan.changes.size} caught"</h2>
+    <p class="muted">{wording.ending(game.round, game.time)}</p>
+  </div>
+  if report.biggest_miss(game.round) is some(miss) {
+    <div class="biggest-miss">
+      <BeforeAndAfter change={miss}/>
+      <p><small>"Your biggest miss"</small>{wording.story_of(miss)}</p>
+    </div>
+  }
+  <Comparison title="Time to notice, by size" groups={report.by_size(@sightings)}/>
+  <Comparison title="Time to notice, by floor" groups={report.by_floor(@sightings)}/>
+  <button class="primary" on.click={game.next_night()}>
+    <Icon name={icons.moon_star}/>"Another night"
+  </button>
+}
+
+pub view BeforeAndAfter(change: Change) {
+  <div class="before-and-after">
+    <Thumbnail shapes={change.before.shapes} bounds={change.reach} wall={change.wall}/>
+    <Icon name={icons.arrow_right}/>
+    <Thumbnail shapes={change.after.shapes} bounds={change.reach} wall={change.wall}/>
+  </div>
+}
