@@ -64,10 +64,16 @@ h3 { font: 600 1rem var(--font-sans) }
 .patience .end { display: flex; gap: 0.3rem; color: #5d5890 }
 .rung svg { color: var(--missed); fill: currentColor }
 
-.before-and-after { display: inline-grid; grid-template-columns: 3.75rem auto 3.75rem; align-items: center; gap: 0.2rem }
+.before-and-after { display: inline-grid; vertical-align: middle; grid-template-columns: 3.75rem auto 3.75rem; align-items: center; gap: 0.2rem }
 .before-and-after .thumbnail { padding: 0.3rem }
 .biggest-miss { display: flex; align-items: center; gap: 0.75rem; font-size: 0.9rem; line-height: 1.3 }
 .biggest-miss small { display: block; color: var(--missed); font-weight: 600 }
+
+.ledger { grid-column: 1 / -1; width: min(100%, 68rem); margin: 0 auto; padding: 2.5rem 1rem }
+.ledger h2 { font: 700 1.9rem var(--font-heading) }
+.ledger > p { margin: 0.25rem 0 1.25rem }
+.ledger strong { color: var(--caught) }
+.ledger strong.missed { color: var(--missed) }
 
 @media (max-width: 60rem) {
   main { grid-template-columns: minmax(0, 1fr) }

@@ -1,5 +1,6 @@
 import ./game
 import ./replay
+import ./views/ledger { Ledger }
 import ./views/slider { Slider }
 import ./views/dawn { DawnPanel }
 import ./views/dusk { DuskPanel }
@@ -20,6 +21,7 @@ view Page() {
         :dawn => <DawnPanel/>
       }
     </aside>
+    if game.phase == :dawn { <Ledger/> }
   </main>
 }
 

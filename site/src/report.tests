@@ -51,3 +51,24 @@ test "dawn says so if the sleeper was woken" {
   for label in ["cat", "fern", "vase", "lamp", "towel"] { tab.click(label) }
   expect tab.texts(css(".verdict")) == ["0 of 9 caught Your false alarms woke him at 10:15 pm."]
 }
+
+test "the table lists every change, with the quickest catch first" {
+  tab = catch_four()
+  expect tab.texts(css(".ledger tbody tr")) == [
+    "The top hat shrank. Small Attic 11:30 pm 2.0 s",
+    "The curtains drew themselves shut. Large Bedroom 10:45 pm 6.0 s",
+    "The alarm clock turned from yellow to red. Small Bedroom 10:22 pm 7.5 s",
+    "The stove went out. Large Kitchen 10:00 pm 10.0 s",
+    "The basin turned from green to yellow. Medium Bathroom 11:07 pm Missed",
+    "The seascape gained a ship. Medium Parlor 11:52 pm Missed",
+    "The round window crept to the left. Medium Attic 12:15 am Missed",
+    "The cake shrank. Small Kitchen 12:37 am Missed",
+    "The cello lost its bow. Large Attic 1:00 am Missed",
+  ]
+
+  clock = ["first", "last"].map(
+    which => css("tbody tr:nth-child(3) .thumbnail:{which}-child polygon:nth-of-type(5)")
+  )
+  expect tab.attribute(clock[0], "fill") == "rgb(245 200 76)"
+  expect tab.attribute(clock[1], "fill") == "rgb(232 93 85)"
+}

@@ -25,6 +25,9 @@ pub view DawnPanel() {
   <button class="primary" on.click={game.next_night()}>
     <Icon name={icons.moon_star}/>"Another night"
   </button>
+  <button class="ghost small" on.click={Window.scroll_to("ledger")}>
+    <Icon name={icons.arrow_down}/>"See every change"
+  </button>
 }
 
 pub view BeforeAndAfter(change: Change) {
