@@ -31,6 +31,7 @@ main { display: grid; grid-template-columns: minmax(0, 1fr) 22rem }
 .stage { display: grid; grid-template: minmax(0, 1fr) / minmax(0, 1fr); height: 100dvh }
 .panel { display: flex; flex-direction: column; gap: 1.25rem; padding: 1.5rem }
 .panel :is(h1, h2, h3, p, ol) { margin: 0 }
+.panel dialog p { margin: 0.5rem 0 1.25rem }
 
 h1 { font-size: 1.6rem; line-height: 1.05 }
 .panel:has(.lead) h1 { font-size: 3.2rem }

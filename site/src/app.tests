@@ -89,9 +89,13 @@ test "five false alarms end the night, and the next one starts afresh" {
 test "a pause stops the night and hides the furniture" {
   tab = start_night()
   wait(2500ms)
+  tab.click("cat")
   tab.click("Pause")
   wait(30s)
   expect tab.count(css(".piece")) == 0
+
+  // If a false alarm's halo went away now, it would flash again after the pause.
+  expect tab.count(css(".halo.mistaken")) == 1
   tab.click("Keep watching")
   expect tab.count(css(".piece")) == 43 and tab.texts(role(:timer)) == ["10:10 pm"]
 }

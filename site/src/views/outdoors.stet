@@ -42,7 +42,7 @@ pub view Outdoors(time: Time) {
     }
     <Moon time={time}/>
   </g>
-  <circle cx="548" cy={-235.0 + 220.0 * @darkness} r="58" fill="#fff0b8"/>
+  <circle cx="538" cy={-215.0 + 260.0 * @darkness} r="46" fill="#fff0b8"/>
   <Garden time={time}/>
 }
 

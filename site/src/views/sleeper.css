@@ -4,7 +4,7 @@
 .pillow { fill: #fcf1d8 }
 .skin { fill: #f7c4a0 }
 .nose { fill: #ee8f7c }
-.cap { fill: #62aef0 }
+.flannel { fill: #62aef0 }
 .mouth { fill: #612f49 }
 .eyes, .zeds { fill: none; stroke-linecap: round; stroke-linejoin: round }
 .eyes { stroke: #231c33; stroke-width: 3 }

@@ -17,6 +17,7 @@ pub view Sleeper(breath: Breath, is_awake: Bool) {
     <circle class="brass" cx="-110" cy="-108" r="8"/>
     <circle class="brass" cx="112" cy="-70" r="8"/>
     <rect class="linen" x="-105" y="-46" width="212" height="22" rx="6"/>
+    <path class="flannel" d="M -44 -44 V -62 Q 8 -112 56 -58 H 80 Q 82 -74 94 -70 V -44 Z"/>
     <ellipse class="pillow" cx="-74" cy="-54" rx="31" ry="14"/>
     <g transform="translate(-64 -76) rotate({if is_awake { 0.0 } else { -24.0 - 10.0 * breath.swell }})">
       <Head gape={max(breath.swell, 0.0)} is_awake={is_awake}/>
@@ -26,7 +27,7 @@ pub view Sleeper(breath: Breath, is_awake: Bool) {
 
 view Head(gape: F64, is_awake: Bool) {
   <circle class="skin" r="23"/>
-  <path class="cap" d="M -22 -11 Q -26 -20 -34 -4 Q -36 -40 -4 -38 Q 18 -36 22 -11 Z"/>
+  <path class="flannel" d="M -22 -11 Q -26 -20 -34 -4 Q -36 -40 -4 -38 Q 18 -36 22 -11 Z"/>
   <rect class="pillow" x="-24" y="-18" width="48" height="8" rx="4"/>
   <circle class="pillow" cx="-34" cy="-2" r="6"/>
   <path
