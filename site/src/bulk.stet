@@ -1,4 +1,5 @@
 // The three sizes of furnishing, which are measured from their drawings.
+import json { Json }
 import ./furnishings { Furnishing }
 import ./geometry { ticks_per_unit }
 import ./look { Look, draw }
@@ -8,6 +9,8 @@ pub table Bulk | label: Str {
   medium       | "Medium"
   small        | "Small"
 }
+
+pub Bulk is Json
 
 // This goes by the box round the furnishing, at full size and with all its parts.
 pub fn bulk_of(furnishing: Furnishing) -> Bulk { bulks[Int(furnishing)] }

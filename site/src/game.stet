@@ -1,6 +1,8 @@
 // The state of the game, from dusk to dawn.
 import router
 import ./deal { deal }
+import ./diary
+import ./report
 import ./furnishings { Furnishing }
 import ./night { Time }
 import ./round { Round, Verdict }
@@ -50,6 +52,7 @@ pub fn guess(furnishing: Furnishing) {
 pub fn wake_up() {
   if @phase is not :night | :paused { return }
   @phase = :dawn
+  diary.record(report.sightings(@round))
 }
 
 pub fn next_night() {

@@ -1,12 +1,15 @@
 // The figures for the morning: how quickly changes were caught, by size and by floor.
+import json { Json }
 import ./bulk { Bulk, bulk_of }
 import ./change { Change }
 import ./furnishings { Furnishing }
+import ./night { Time }
 import ./rooms { Floor }
 import ./round { Round }
 
 // What became of one change. It has no `delay` if it was missed.
-pub data Sighting { bulk: Bulk, floor: Floor, delay: Int? }
+pub data Sighting { bulk: Bulk, floor: Floor, delay: Time? }
+pub Sighting is Json
 
 // One row of a comparison.
 pub data Group { label: Text, delays: List<Int>, missed: Int }
@@ -31,7 +34,7 @@ pub fn by_floor(all: [Sighting]) -> List<Group> {
 }
 
 fn group(label: Str, members: [Sighting]) -> Group {
-  delays = members.filter_map(sighting => sighting.delay)
+  delays = members.filter_map(sighting => sighting.delay.map(delay => Int(delay)))
   Group { label, delays, missed: members.size - delays.size }
 }
 

@@ -1,4 +1,5 @@
 // The cottage's floor plan. Lengths are in units, from the middle of the ground.
+import json { Json }
 import ./color { Color, rgb }
 
 pub const room_height = 210
@@ -8,6 +9,8 @@ pub table Floor | label: Str   | base: Int {
   upstairs      | "Upstairs"   | 236
   downstairs    | "Downstairs" | 10
 }
+
+pub Floor is Json
 
 pub table Room | label: Str | floor: Floor | left: Int | right: Int | wall: Color {
   attic        | "Attic"    | :attic       | -450      | 450        | rgb(0x3d3150)

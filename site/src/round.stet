@@ -73,8 +73,6 @@ pub fn Round.guess(edit self, item: Size, time: Time) -> Verdict {
 }
 
 // How long a change had been going on when it was caught, or none if it never was.
-pub fn Round.delay_for(self, change: Change) -> Int? {
-  claim if @plan.changes.has(change) and result is some(delay) { 0 < delay <= night.length }
-
+pub fn Round.delay_for(self, change: Change) -> Time? {
   (try @catches.get(change.item)) - change.start
 }

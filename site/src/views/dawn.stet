@@ -1,15 +1,17 @@
 // The panel in the morning.
 import icons { Icon }
+import widgets/tabs
 import ../change { Change }
+import ../diary
 import ../game
 import ../report
 import ../wording
 import ./comparison { Comparison }
 import ./paper { Thumbnail }
 
-pub view DawnPanel() {
-  live sightings = report.sightings(game.round)
+type Span = tonight | lately
 
+pub view DawnPanel() {
   <div class="verdict" role="status">
     <h2 class="figure">"{game.round.catches.size} of {game.round.plan.changes.size} caught"</h2>
     <p class="muted">{wording.ending(game.round, game.time)}</p>
@@ -20,14 +22,44 @@ pub view DawnPanel() {
       <p><small>"Your biggest miss"</small>{wording.story_of(miss)}</p>
     </div>
   }
-  <Comparison title="Time to notice, by size" groups={report.by_size(@sightings)}/>
-  <Comparison title="Time to notice, by floor" groups={report.by_floor(@sightings)}/>
+  <Comparisons/>
   <button class="primary" on.click={game.next_night()}>
     <Icon name={icons.moon_star}/>"Another night"
   </button>
   <button class="ghost small" on.click={Window.scroll_to("ledger")}>
     <Icon name={icons.arrow_down}/>"See every change"
   </button>
+}
+
+view Comparisons() {
+  var span = Span.tonight
+  live sightings = if @span == :lately { diary.sightings } else { report.sightings(game.round) }
+
+  if diary.night_count < 2 {
+    <Charts sightings={@sightings}/>
+  } else {
+    <div>
+      <tabs.Tabs
+        id="span"
+        aria-label="Nights to compare"
+        items={Span.all}
+        selected={@span}
+        on.select={@span = value}
+      >
+        view label(choice) {
+          if choice == :tonight { "Tonight" } else { "Last {diary.night_count} nights" }
+        }
+      </tabs.Tabs>
+      <tabs.Panel id="span"><Charts sightings={@sightings}/></tabs.Panel>
+    </div>
+  }
+}
+
+view Charts(sightings: [report.Sighting]) {
+  <div class="stack">
+    <Comparison title="Time to notice, by size" groups={report.by_size(sightings)}/>
+    <Comparison title="Time to notice, by floor" groups={report.by_floor(sightings)}/>
+  </div>
 }
 
 pub view BeforeAndAfter(change: Change) {

@@ -21,8 +21,10 @@ pub view House(time: Time, shows_marks: Bool) {
     <Outdoors time={@slow_time}/>
     <g class="building"><Shapes shapes={@building} breath={game.breath}/></g>
     <Sleeper breath={game.breath} is_awake={@is_awake}/>
-    if not @is_awake { <Zeds breath={game.breath} time={time}/> }
-    if not @is_awake { <Halos time={@slow_time}/> }
+    if not @is_awake {
+      <Zeds breath={game.breath} time={time}/>
+      <Halos time={@slow_time}/>
+    }
 
     // A pause empties the house, so that it can't be used for a long, still look.
     if game.phase != :paused {

@@ -1,0 +1,49 @@
+import test_tabs { BrowserTab, css, role, wait }
+import ./playing { catch_four, skip_to_dawn, start_night }
+
+with test_tabs
+
+fn by_size(tab: BrowserTab) -> List<Text> { tab.texts(css("figure[aria-label$='size'] li")) }
+
+test "nights are added up, even from two tabs that play at once" {
+  other = start_night()
+  wait(2s)
+  other.click("stove")
+  tab = catch_four()
+  expect tab.count(role(:tab)) == 0
+  skip_to_dawn(other)
+
+  expect by_size(other) == ["Large 2.0 s 1/3", "Medium – 0/3", "Small – 0/3"]
+  for either in [tab, other] {
+    either.click("Last 2 nights")
+    expect by_size(either) == ["Large 6.0 s 3/6", "Medium – 0/6", "Small 4.8 s 2/6"]
+  }
+}
+
+test "only the latest ten nights are kept" {
+  set_time_limit(120s)
+  tab = start_night()
+  wait(2s)
+  tab.click("stove")
+  for _ in 0..10 {
+    skip_to_dawn(tab)
+    tab.reload()
+    tab.click("Lights out")
+  }
+
+  skip_to_dawn(tab)
+  tab.click("Last 10 nights")
+  expect by_size(tab) == ["Large – 0/30", "Medium – 0/30", "Small – 0/30"]
+}
+
+test "dawn still comes if the diary is damaged or can't be saved" {
+  tab = start_night()
+  if each(true, false) {
+    tab.store(:local, "diary", "scribbles")
+  } else {
+    tab.set_storage_full(true)
+  }
+
+  skip_to_dawn(tab)
+  expect by_size(tab) == ["Large – 0/3", "Medium – 0/3", "Small – 0/3"]
+}
