@@ -1,5 +1,7 @@
+import icons { Icon }
 import ./game
 import ./replay
+import ./sound
 import ./views/ledger { Ledger }
 import ./views/slider { Slider }
 import ./views/dawn { DawnPanel }
@@ -11,10 +13,7 @@ view Page() {
   <main class="dark">
     <Stage/>
     <aside class="panel">
-      <header>
-        <p class="eyebrow">"Night no. {game.number}"</p>
-        <h1>"The House That Snores"</h1>
-      </header>
+      <Masthead/>
       match game.phase {
         :dusk => <DuskPanel/>
         :night | :paused => <WatchPanel/>
@@ -23,6 +22,22 @@ view Page() {
     </aside>
     if game.phase == :dawn { <Ledger/> }
   </main>
+}
+
+view Masthead() {
+  <header>
+    <div class="row">
+      <p class="eyebrow">"Night no. {game.number}"</p>
+      <button
+        class="ghost icon end"
+        aria-label={if sound.is_on { "Mute" } else { "Unmute" }}
+        on.click={sound.toggle()}
+      >
+        <Icon name={if sound.is_on { icons.volume_2 } else { icons.volume_x }}/>
+      </button>
+    </div>
+    <h1>"The House That Snores"</h1>
+  </header>
 }
 
 view Stage() {

@@ -115,3 +115,11 @@ test "any address gives a night to play" {
   tab.click("Lights out")
   expect tallies(tab) == ["0 of 9 caught", "0 of 5 false alarms"]
 }
+
+test "the sound stays off after a reload" {
+  tab = start_night()
+  tab.click("Mute")
+  tab.reload()
+  tab.click("Unmute")
+  expect tab.is_visible("Mute")
+}

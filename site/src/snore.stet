@@ -1,8 +1,9 @@
 // How a snore bends the house. Everything here is in the picture's units, where y goes down.
 import ./geometry { Point, to_units }
 
-// A snore takes this many milliseconds.
+// How many milliseconds a snore takes, and how far into it the house is fullest.
 pub const length = 4000
+pub const fullest = 1700
 
 pub table Snorer | label: Str | strength: F64 {
   whiffler       | "Whiffler" | 0.4
@@ -14,7 +15,7 @@ pub table Snorer | label: Str | strength: F64 {
 pub data Breath { swell: F64 = 0.0, lean: F64 = 0.0 }
 
 // The swell at each turning point: a long breath in, a collapse, and a small rebound.
-const turns = [(0, 0.0), (1700, 1.0), (2750, -0.6), (3450, 0.14), (length, 0.0)]
+const turns = [(0, 0.0), (fullest, 1.0), (2750, -0.6), (3450, 0.14), (length, 0.0)]
 
 pub fn breath_at(time: Size, snorer: Snorer) -> Breath {
   swell = swell_at(time % length) * snorer.strength
