@@ -33,6 +33,10 @@ main { display: grid; grid-template-columns: minmax(0, 1fr) 22rem }
 .panel :is(h1, h2, h3, p, ol) { margin: 0 }
 .panel dialog p { margin: 0.5rem 0 1.25rem }
 
+/* The sky runs out to the edges of a zoomable frame, whose buttons keep off the furniture. */
+.zoomable-frame .house { overflow: visible }
+.stage div:has(> [aria-label="Zoom in"]) { inset: 0.5rem 0.5rem auto auto }
+
 h1 { font-size: 1.6rem; line-height: 1.05 }
 .panel:has(.lead) h1 { font-size: 3.2rem }
 h3 { font: 600 1rem var(--font-sans) }
@@ -40,7 +44,7 @@ h3 { font: 600 1rem var(--font-sans) }
 .lead { font: italic 1.3rem / 1.35 var(--font-heading) }
 .figure { font-family: var(--font-heading); font-size: 2.6rem; font-variant-numeric: lining-nums tabular-nums; line-height: 1.1 }
 .choice { --gap: 0.5rem }
-.grand { height: 3.25rem; font-size: 1.1rem; font-weight: 600 }
+.grand { position: sticky; bottom: 0.75rem; height: 3.25rem; font-size: 1.1rem; font-weight: 600 }
 .segmented { display: flex; width: 100% }
 .segmented button { flex: 1 }
 
@@ -76,11 +80,11 @@ h3 { font: 600 1rem var(--font-sans) }
 .ledger strong { color: var(--caught) }
 .ledger strong.missed { color: var(--missed) }
 
-@media (max-width: 60rem) {
+@media (max-width: 40rem), (orientation: portrait) {
   main { grid-template-columns: minmax(0, 1fr) }
-  .stage { height: auto; max-height: 100dvh }
+  .stage { grid-template-rows: min(86vw, 75dvh); height: auto }
   .panel { gap: 1rem; padding: 1rem }
   .panel:has(.lead) h1 { font-size: 1.9rem }
   .news { min-height: 2lh }
-  .trophies { grid-template-columns: repeat(auto-fill, minmax(3.75rem, 1fr)) }
+  .trophies { grid-template-columns: repeat(auto-fill, minmax(3.25rem, 1fr)) }
 }

@@ -1,12 +1,10 @@
 import icons { Icon }
 import ./game
-import ./replay
 import ./sound
 import ./views/ledger { Ledger }
-import ./views/slider { Slider }
+import ./views/stage { Stage }
 import ./views/dawn { DawnPanel }
 import ./views/dusk { DuskPanel }
-import ./views/house { House }
 import ./views/watch { WatchPanel }
 
 view Page() {
@@ -38,17 +36,4 @@ view Masthead() {
     </div>
     <h1>"The House That Snores"</h1>
   </header>
-}
-
-view Stage() {
-  var shows_marks = true
-  live is_dawn = game.phase == :dawn
-
-  <div class="stage">
-    <House
-      time={if @is_dawn { replay.time } else { game.time }}
-      shows_marks={@is_dawn and @shows_marks}
-    />
-    if @is_dawn { <Slider shows_marks={edit @shows_marks}/> }
-  </div>
 }

@@ -116,10 +116,14 @@ test "any address gives a night to play" {
   expect tallies(tab) == ["0 of 9 caught", "0 of 5 false alarms"]
 }
 
-test "the sound stays off after a reload" {
-  tab = start_night()
-  tab.click("Mute")
+test "the sound stays off after a reload, and a night can be played with it on" {
+  tab = open_night()
   tab.reload()
   tab.click("Unmute")
   expect tab.is_visible("Mute")
+
+  tab.click("Lights out")
+  wait(3s)
+  for label in ["stove", "cat"] { tab.click(label) }
+  expect tallies(tab) == ["1 of 9 caught", "1 of 5 false alarms"]
 }

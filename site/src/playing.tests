@@ -11,8 +11,10 @@
 //     36.0 s  cello         large   attic       lost its bow
 import test_tabs { BrowserTab, css, open_tab, wait }
 
+// Sound would move a test to Chromium, which is slower than the simulated browser.
 pub fn open_night() -> BrowserTab {
   tab = open_tab("/?night=1")
+  if tab.is_visible("Mute") { tab.click("Mute") }
   tab.set_frame_rate(5)
   tab
 }

@@ -1,0 +1,55 @@
+import test_tabs { BrowserTab, css, open_blank_tab, wait }
+import ../playing { open_night, piece, skip_to_dawn }
+
+with test_tabs
+
+fn open_on_phone() -> BrowserTab {
+  tab = open_blank_tab()
+  tab.add_touch_screen()
+  tab.resize(375, 620)
+  tab.set_frame_rate(5)
+  tab.visit("/?night=1")
+  tab
+}
+
+fn shows_whole_house(tab: BrowserTab) -> Bool {
+  tab.bounding_box(css(".stage")).y == 0.0 and not tab.overflows_horizontally(css("html"))
+}
+
+test "a phone keeps the house in view from dusk to dawn" {
+  set_time_limit(120s)
+  tab = open_on_phone()
+  expect shows_whole_house(tab)
+  tab.tap("Lights out")
+  expect shows_whole_house(tab)
+  skip_to_dawn(tab)
+  expect shows_whole_house(tab)
+  tab.tap("Another night")
+  expect shows_whole_house(tab)
+}
+
+test "a finger can zoom in and catch a change, and dragging the house isn't a guess" {
+  set_time_limit(120s)
+  tab = open_on_phone()
+  tab.tap("Lights out")
+  tab.tap("Zoom in")
+  wait(10s)
+  tab.tap(piece("curtains"))
+  tab.finger_down(css(".house"), -110.0, -290.0)
+  tab.finger_move(css(".house"), -60.0, -290.0)
+  tab.finger_up()
+  expect tab.texts(css(".panel h3")) == ["1 of 9 caught", "0 of 5 false alarms"]
+}
+
+test "random play doesn't break the page" {
+  set_time_limit(120s)
+  open_night().run_random_steps(30)
+}
+
+test "the zoom buttons don't cover a furnishing on a phone that's on its side" {
+  tab = open_on_phone()
+  tab.resize(844, 390)
+  buttons = tab.bounding_boxes(css(".stage button"))
+  expect tab.bounding_boxes(css(".piece"))
+    .all(box => not buttons.any(button => button.overlaps(box)))
+}
