@@ -43,6 +43,7 @@ h3 { font: 600 1rem var(--font-sans) }
 .eyebrow { color: var(--caught); font-size: 0.8rem; letter-spacing: 0.12em; line-height: 2.25rem; text-transform: uppercase }
 .lead { font: italic 1.3rem / 1.35 var(--font-heading) }
 .figure { font-family: var(--font-heading); font-size: 2.6rem; font-variant-numeric: lining-nums tabular-nums; line-height: 1.1 }
+.extras { justify-content: space-evenly }
 .choice { --gap: 0.5rem }
 .grand { position: sticky; bottom: 0.75rem; height: 3.25rem; font-size: 1.1rem; font-weight: 600 }
 .segmented { display: flex; width: 100% }

@@ -1,4 +1,5 @@
 import icons { Icon }
+import widgets/toasts
 import ./game
 import ./sound
 import ./views/ledger { Ledger }
@@ -19,6 +20,7 @@ view Page() {
       }
     </aside>
     if game.phase == :dawn { <Ledger/> }
+    <toasts.ToastList/>
   </main>
 }
 

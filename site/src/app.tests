@@ -1,5 +1,7 @@
 import test_tabs { BrowserTab, css, open_tab, role, wait }
-import ./playing { clock_color, number_in, open_night, piece, start_night, window_edge }
+import ./playing {
+  clock_color, number_in, open_night, piece, skip_to_dawn, start_night, window_edge,
+}
 
 with test_tabs
 
@@ -126,4 +128,13 @@ test "the sound stays off after a reload, and a night can be played with it on" 
   wait(3s)
   for label in ["stove", "cat"] { tab.click(label) }
   expect tallies(tab) == ["1 of 9 caught", "1 of 5 false alarms"]
+}
+
+test "a friend's link leads to the same night, and moving on leaves it behind" {
+  tab = start_night()
+  skip_to_dawn(tab)
+  tab.click("Dare a friend")
+  expect (tab.copied() else "").ends_with("/?night=1")
+  tab.click("Another night")
+  expect tab.address() == "/"
 }

@@ -56,6 +56,8 @@ pub fn wake_up() {
 }
 
 pub fn next_night() {
+  // Otherwise a reload would bring back the night that a link had asked for.
+  router.replace("/")
   @number = any_number()
   @round = Round(deal(@number))
   @phase = :dusk

@@ -1,6 +1,8 @@
 // The panel in the morning.
+import browser
 import icons { Icon }
 import widgets/tabs
+import widgets/toasts
 import ../change { Change }
 import ../diary
 import ../game
@@ -23,12 +25,34 @@ pub view DawnPanel() {
     </div>
   }
   <Comparisons/>
-  <button class="primary" on.click={game.next_night()}>
-    <Icon name={icons.moon_star}/>"Another night"
-  </button>
-  <button class="ghost small" on.click={Window.scroll_to("ledger")}>
-    <Icon name={icons.arrow_down}/>"See every change"
-  </button>
+  <WhatNext/>
+}
+
+view WhatNext() {
+  <div class="stack choice">
+    <button class="primary" on.click={game.next_night()}>
+      <Icon name={icons.moon_star}/>"Another night"
+    </button>
+    <div class="row extras">
+      <button class="ghost small" on.click={Window.scroll_to("ledger")}>
+        <Icon name={icons.arrow_down}/>"Every change"
+      </button>
+      <button class="ghost small" on.click={copy_link()}>
+        <Icon name={icons.link}/>"Dare a friend"
+      </button>
+    </div>
+  </div>
+}
+
+action copy_link() {
+  skip if running
+
+  link = "{window.location.origin}{window.location.pathname}?night={game.number}"
+  if await Clipboard.write(link) {
+    toasts.show("Copied a link to this very night.", kind: :success)
+  } else {
+    toasts.show("Send them this link: {link}", duration: 0s)
+  }
 }
 
 view Comparisons() {
