@@ -14,6 +14,7 @@
   --input: #7d77b8;
   --sidebar: #1e1c3d;
   --primary-text: #ffd65c;
+  --selected: #322e5e;
   --ring: #ffd65c;
   --border: #37335f;
   --caught: #ffd65c;
@@ -43,6 +44,8 @@ h3 { font: 600 1rem var(--font-sans) }
 .eyebrow { color: var(--caught); font-size: 0.8rem; letter-spacing: 0.12em; line-height: 2.25rem; text-transform: uppercase }
 .lead { font: italic 1.3rem / 1.35 var(--font-heading) }
 .figure { font-family: var(--font-heading); font-size: 2.6rem; font-variant-numeric: lining-nums tabular-nums; line-height: 1.1 }
+.choice > button { width: 100% }
+[role=tabpanel] { padding-top: 0.9rem }
 .extras { justify-content: space-evenly }
 .choice { --gap: 0.5rem }
 .grand { position: sticky; bottom: 0.75rem; height: 3.25rem; font-size: 1.1rem; font-weight: 600 }

@@ -3,7 +3,7 @@ import ./snore { Breath, Matrix }
 
 test "a night has one change of each size on each floor, starting 4.5 seconds apart" {
   set_time_limit(120s)
-  changes = deal(each(1..=12)).changes
+  changes = deal(each(1..=40)).changes
   changing = changes.map(change => Furnishing.all[change.item])
   expect Set.of(changing.map(furnishing => (furnishing.room.floor, bulk_of(furnishing)))).size == 9
   expect changes.map(change => Int(change.start)) == List.filled_by(9, turn => turn * 4500)

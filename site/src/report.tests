@@ -9,7 +9,7 @@ fn style_of(tab: BrowserTab, target: Str) -> Text { tab.attribute(target, "style
 test "dawn compares the detection times by size and by floor" {
   tab = catch_four()
   expect tab.texts(css(".verdict"))
-    == ["4 of 9 caught You watched until 11:40 pm, with 0 false alarms."]
+    == ["4 of 9 caught You watched until 11:40 pm, with no false alarms."]
   expect tab.texts(chart("size", "li")) == ["Large 8.0 s 2/3", "Medium – 0/3", "Small 4.8 s 2/3"]
   expect tab.texts(chart("floor", "li"))
     == ["Attic 2.0 s 1/3", "Upstairs 6.8 s 2/3", "Downstairs 10.0 s 1/3"]
@@ -41,7 +41,7 @@ test "catching all nine brings the dawn at once" {
   for label in ["stove", "alarm clock", "curtains", "basin", "top hat"] { tab.click(label) }
   for label in ["seascape", "round window", "cake", "cello"] { tab.click(label) }
   expect tab.texts(css(".verdict"))
-    == ["9 of 9 caught All of them by 1:05 am, with 0 false alarms!"]
+    == ["9 of 9 caught All of them by 1:05 am, with no false alarms!"]
   expect tab.count(css(".biggest-miss")) == 0
 }
 

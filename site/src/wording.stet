@@ -23,7 +23,13 @@ pub fn delay_text(delay: Int?) -> Text { delay.map(seconds_text) else "Missed" }
 
 pub fn ending(round: Round, time: Time) -> Text {
   if round.has_woken_sleeper() { return "Your false alarms woke him at {clock_text(time)}." }
-  alarms = round.false_alarms.size.with_noun("false alarm", "false alarms")
+  count = round.false_alarms.size
+  alarms = if count == 0 {
+    "no false alarms"
+  } else {
+    count.with_noun("false alarm", "false alarms")
+  }
+
   if round.is_all_caught() { return "All of them by {clock_text(time)}, with {alarms}!" }
   "You watched until {clock_text(time)}, with {alarms}."
 }
