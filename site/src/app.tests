@@ -138,3 +138,22 @@ test "a friend's link leads to the same night, and moving on leaves it behind" {
   tab.click("Another night")
   expect tab.address() == "/"
 }
+
+test "the furnishings ride on the snore" {
+  tab = start_night()
+  at_rest = tab.bounding_box("wardrobe")
+  wait(1800ms)
+  swollen = tab.bounding_box("wardrobe")
+  expect swollen.x < at_rest.x - 20.0 and swollen.y < at_rest.y and swollen.width > at_rest.width
+}
+
+test "at night, only what's been caught is marked, and its halo follows it" {
+  set_time_limit(120s)
+  tab = start_night()
+  wait(28s)
+  tab.click("round window")
+  wait(4200ms)
+  expect tab.count(css(".mark, .halo")) == 1
+  expect number_in(tab, css(".halo"), "x") == window_edge(tab) - 6.0
+  expect tab.value(css("progress")) == "32000"
+}

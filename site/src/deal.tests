@@ -6,6 +6,7 @@ test "a night has one change of each size on each floor, starting 4.5 seconds ap
   changes = deal(each(1..=40)).changes
   changing = changes.map(change => Furnishing.all[change.item])
   expect Set.of(changing.map(furnishing => (furnishing.room.floor, bulk_of(furnishing)))).size == 9
+  expect changes.map(change => change.wall) == changing.map(furnishing => furnishing.room.wall)
   expect changes.map(change => Int(change.start)) == List.filled_by(9, turn => turn * 4500)
 }
 
