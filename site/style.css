@@ -2,7 +2,8 @@
 
 @palette { color: #f0b840 }
 
-:root {
+/* The page is always dark, whatever the device prefers. */
+:root:has(.dark) {
   --background: #14132b;
   --foreground: #fcf1d8;
   --card: #1e1c3d;
@@ -12,7 +13,6 @@
   --accent: #322e5e;
   --secondary: #2e2a58;
   --input: #7d77b8;
-  --sidebar: #1e1c3d;
   --primary-text: #ffd65c;
   --selected: #322e5e;
   --ring: #ffd65c;
