@@ -19,8 +19,16 @@ pub fn Bounds.has(self, point: Point) -> Bool {
   @left <= point.x <= @right and @top <= point.y <= @bottom
 }
 
+spec fn Bounds.surrounds(self, point: Point) -> Bool {
+  @left < point.x < @right and @top < point.y < @bottom
+}
+
 // Boxes that only share an edge are clear of each other, as a teapot is of its table.
-pub fn Bounds.is_clear_of(self, other: Bounds, gap: Int = 0) -> Bool {
+pub fn Bounds.is_clear_of(self, other: Bounds, gap: Size = 0) -> Bool {
+  claim if result {
+    every point: Point { not (@surrounds(point) and other.has(point)) }
+  }
+
   @right + gap <= other.left
     or other.right + gap <= @left
     or @bottom + gap <= other.top
