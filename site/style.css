@@ -49,6 +49,7 @@ h3 { font: 600 1rem var(--font-sans) }
 .extras { justify-content: space-evenly }
 .choice { --gap: 0.5rem }
 .grand { position: sticky; bottom: 0.75rem; height: 3.25rem; font-size: 1.1rem; font-weight: 600 }
+.grand { box-shadow: 0 0 0.5rem 1rem var(--background) }
 .segmented { display: flex; width: 100% }
 .segmented button { flex: 1 }
 
