@@ -4,7 +4,7 @@ import ./difference { changed_area, plain_area }
 import ./drawing { Drawing }
 import ./geometry { Bounds }
 import ./night { Start, Time }
-import ./progress { Progress, complete }
+import ./progress { Progress, complete, small_step }
 
 // A change that the game has yet to accept. `item` is the furnishing's number, `wall` is the color
 // behind it, and `story` says what happens, as in "lost its arms".
@@ -37,6 +37,13 @@ pub fn Change.accept(proposal: Proposal) -> Change? {
   spec is_plain = changed_area(proposal.before, proposal.after, proposal.wall) >= plain_area
   claim (result is not none) == (is_plain and proposal.before.pairs_with(proposal.after))
 
+  // What's accepted is the very change that was proposed.
+  claim if result is some(change) {
+    (change.item, change.before, change.after) == (proposal.item, proposal.before, proposal.after)
+      and (change.wall, change.start, change.story)
+        == (proposal.wall, proposal.start, proposal.story)
+  }
+
   Proposal { item, before, after, wall, start, story } = proposal
   area = changed_area(before, after, wall)
   if area < plain_area or not before.pairs_with(after) { return none }
@@ -45,6 +52,9 @@ pub fn Change.accept(proposal: Proposal) -> Change? {
 }
 
 pub fn Change.progress_at(self, time: Time) -> Progress {
+  claim if time <= @start { result == 0 }
+  claim (result == complete) == (time >= @start + night.change_length)
+
   ((time - @start) * complete / night.change_length).clamp(0, complete)
 }
 
@@ -52,6 +62,23 @@ pub fn Change.drawing_at(self, time: Time) -> Drawing {
   claim result.fits(@reach)
   claim if time <= @start { result == @before }
   claim if time == night.length { result == @after }
+  claim if time >= @start + night.change_length { result == @after }
 
   @before.toward(@after, @progress_at(time))
+}
+
+// Nothing jumps: in a second, a corner goes a fortieth of its way at most, give or take a tick.
+pub proof fn creeps(change: Change, shape: Size, corner: Size, earlier: Time, later: Time) {
+  require shape < change.before.shapes.size and corner < change.before.shapes[shape].corners.size
+  require earlier <= later <= earlier + 1000
+
+  spec from = change.before.shapes[shape].corners[corner]
+  spec to = change.after.shapes[shape].corners[corner]
+  spec was = change.drawing_at(earlier).shapes[shape].corners[corner]
+  spec now = change.drawing_at(later).shapes[shape].corners[corner]
+  claim (now.x - was.x).abs() <= (to.x - from.x).abs() / 40 + 1
+  claim (now.y - was.y).abs() <= (to.y - from.y).abs() / 40 + 1
+
+  small_step(from.x, to.x, change.progress_at(earlier), change.progress_at(later))
+  small_step(from.y, to.y, change.progress_at(earlier), change.progress_at(later))
 }

@@ -29,6 +29,16 @@ pub fn Bounds.is_clear_of(self, other: Bounds, gap: Size = 0) -> Bool {
     every point: Point { not (@surrounds(point) and other.has(point)) }
   }
 
+  claim if result {
+    every here: Point {
+      every there: Point {
+        not (@has(here) and other.has(there))
+          or (here.x - there.x).abs() >= gap
+          or (here.y - there.y).abs() >= gap
+      }
+    }
+  }
+
   @right + gap <= other.left
     or other.right + gap <= @left
     or @bottom + gap <= other.top
