@@ -15,6 +15,14 @@ pub Sighting is Json
 pub data Group { label: Text, delays: List<Int>, missed: Int }
 
 pub fn sightings(round: Round) -> List<Sighting> {
+  claim result.size == round.plan.changes.size
+  claim every i, change in round.plan.changes {
+    furnishing = Furnishing.all[change.item]
+    result[i].delay == round.delay_for(change)
+      and result[i].bulk == bulk_of(furnishing)
+      and result[i].floor == furnishing.room.floor
+  }
+
   round.plan.changes.map(change => {
     furnishing = Furnishing.all[change.item]
     Sighting {
@@ -26,20 +34,45 @@ pub fn sightings(round: Round) -> List<Sighting> {
 }
 
 pub fn by_size(all: [Sighting]) -> List<Group> {
+  claim result.size == Bulk.all.size
+  claim every i, bulk in Bulk.all {
+    sums_up(result[i], bulk.label, all.filter(sighting => sighting.bulk == bulk))
+  }
+
   Bulk.all.map(bulk => group(bulk.label, all.filter(sighting => sighting.bulk == bulk)))
 }
 
 pub fn by_floor(all: [Sighting]) -> List<Group> {
+  claim result.size == Floor.all.size
+  claim every i, floor in Floor.all {
+    sums_up(result[i], floor.label, all.filter(sighting => sighting.floor == floor))
+  }
+
   Floor.all.map(floor => group(floor.label, all.filter(sighting => sighting.floor == floor)))
 }
 
+// Each sighting counts once, as a time or as a miss, and a miss adds nothing to the times.
+spec fn sums_up(row: Group, label: Str, members: [Sighting]) -> Bool {
+  row.label == label
+    and row.missed == members.count(sighting => sighting.delay is none)
+    and row.delays.size + row.missed == members.size
+    and row.delays.sum() == members.sum(sighting => Int(sighting.delay else 0))
+}
+
 fn group(label: Str, members: [Sighting]) -> Group {
+  claim sums_up(result, label, members)
+
   delays = members.filter_map(sighting => sighting.delay.map(delay => Int(delay)))
   Group { label, delays, missed: members.size - delays.size }
 }
 
 // A miss has no time, so it's counted beside the average and not in it.
 pub fn Group.average(self) -> Int? {
+  claim (result is none) == @delays.is_empty()
+  claim if result is some(average) {
+    (average * @delays.size - @delays.sum()).abs() < @delays.size
+  }
+
   if @delays.is_empty() { none } else { @delays.sum() / @delays.size }
 }
 

@@ -22,10 +22,20 @@ pub type Round {
   // Nobody gets credit for a furnishing that hadn't begun to change.
   claim every item, time in @catches { has_begun(@plan, item, time) }
   claim @false_alarms.size <= patience
+  // The list of changes is fixed, and a catch stands, whatever methods are added later.
+  claim every method {
+    identical(@plan, old @plan) and every item, time in old @catches { @catches.get(item) == time }
+  }
 
-pub fn Round.new(take plan: Plan) -> Round { Round { plan } }
+pub fn Round.new(take plan: Plan) -> Round {
+  claim identical(result.plan, plan) and result.catches.size == 0 and result.false_alarms.is_empty()
+
+  Round { plan }
+}
 
 fn has_begun(plan: Plan, item: Size, time: Time) -> Bool {
+  claim result == (plan.change_of(item) is some(change) and time > change.start)
+
   plan.changes.any(change => change.item == item and change.start < time)
 }
 
@@ -34,6 +44,10 @@ pub fn Round.has_woken_sleeper(self) -> Bool { @false_alarms.size == patience }
 pub fn Round.is_all_caught(self) -> Bool { @plan.changes.all(change => @catches.has(change.item)) }
 
 pub fn Round.is_over(self, time: Time) -> Bool {
+  // The night isn't cut short while there's something to find, unless five false alarms end it.
+  spec has_more = any change in @plan.changes { @catches.get(change.item) is none }
+  claim result == not (has_more and time < night.length and @false_alarms.size < patience)
+
   time == night.length or @has_woken_sleeper() or @is_all_caught()
 }
 
@@ -74,5 +88,9 @@ pub fn Round.guess(edit self, item: Size, time: Time) -> Verdict {
 
 // How long a change had been going on when it was caught, or none if it never was.
 pub fn Round.delay_for(self, change: Change) -> Time? {
+  claim (result is none) == not @catches.has(change.item)
+  claim if result is some(delay) { @catches.get(change.item) == change.start + delay }
+  claim if @plan.changes.has(change) and result is some(delay) { delay > 0 }
+
   (try @catches.get(change.item)) - change.start
 }
