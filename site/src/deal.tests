@@ -14,6 +14,10 @@ test "a night's number decides all of it" {
   expect deal(5) == deal(5) and deal(5).dusk != deal(6).dusk
 }
 
+test "night 24 leaves out a change to the top hat that alters only 334 square units" {
+  expect deal(24).change_of(Int(Furnishing.top_hat)) is none
+}
+
 // Whether two boxes are still apart once each has ridden on its own matrix. The second's corners
 // are carried back through the first's matrix, to where the first is upright.
 fn stay_apart(one: Bounds, other: Bounds, breath: Breath) -> Bool {
