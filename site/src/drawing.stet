@@ -20,6 +20,7 @@ pub spec fn Drawing.fits(self, bounds: Bounds) -> Bool {
 // The smallest box round the drawing. An empty drawing's is at the origin.
 pub fn Drawing.bounds(self) -> Bounds {
   claim @fits(result)
+  claim result.left <= result.right and result.top <= result.bottom
 
   var bounds = (@shapes.first()?.corners.first() else Point { x: 0, y: 0 }).bounds()
   for shape in @shapes {

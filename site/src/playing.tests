@@ -1,4 +1,4 @@
-// Steps for the page's tests. They play night 1, whose changes begin at these times:
+// Steps for the page's tests. By default they play night 1, whose changes begin at these times:
 //
 //      0.0 s  stove         large   downstairs  went out
 //      4.5 s  alarm clock   small   upstairs    turned from yellow to red
@@ -12,15 +12,15 @@
 import test_tabs { BrowserTab, css, open_tab, wait }
 
 // Sound would move a test to Chromium, which is slower than the simulated browser.
-pub fn open_night() -> BrowserTab {
-  tab = open_tab("/?night=1")
+pub fn open_night(number: Int = 1) -> BrowserTab {
+  tab = open_tab("/?night={number}")
   if tab.is_visible("Mute") { tab.click("Mute") }
   tab.set_frame_rate(5)
   tab
 }
 
-pub fn start_night() -> BrowserTab {
-  tab = open_night()
+pub fn start_night(number: Int = 1) -> BrowserTab {
+  tab = open_night(number)
   tab.click("Lights out")
   tab
 }

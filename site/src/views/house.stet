@@ -3,7 +3,7 @@ import ../art/cottage
 import ../furnishings { Furnishing }
 import ../game
 import ../night { Time }
-import ./marks { Marks }
+import ./marks { Frames, Tags }
 import ./outdoors { Outdoors }
 import ./paper { Frame, Shapes }
 import ./sleeper { Sleeper, Zeds }
@@ -25,12 +25,13 @@ pub view House(time: Time, shows_marks: Bool) {
       <Zeds breath={game.breath} time={time}/>
       <Halos time={@slow_time}/>
     }
+    if shows_marks { <Frames/> }
 
     // A pause empties the house, so that it can't be used for a long, still look.
     if game.phase != :paused {
       for furnishing in Furnishing.all { <Piece furnishing={furnishing} time={@slow_time}/> }
     }
-    if shows_marks { <Marks/> }
+    if shows_marks { <Tags/> }
   </svg>
 }
 

@@ -1,22 +1,35 @@
 // At dawn, a frame round each change, with a tag that says how long it took to catch.
-import ../change { Change }
 import ../game
-import ../geometry { to_units }
+import ../geometry { Bounds, to_units }
+import ../tags { place_tags }
 import ../wording
 import ./paper { Frame }
 
-pub view Marks() {
+// A frame is wider than the gap between two changes, so these go behind all of the furnishings.
+pub view Frames() {
   for change in game.round.plan.changes key change.item {
-    <Mark change={change} delay={game.round.delay_for(change)}/>
+    <g class="mark" class.missed={game.round.delay_for(change) is none}>
+      <Frame class="frame" bounds={change.reach} margin={5.0}/>
+    </g>
   }
 }
 
-view Mark(change: Change, delay: Int?) {
-  live (x, y) = (to_units(change.reach.center().x), to_units(change.reach.bottom) + 14.0)
+// These go in front, where they can be read.
+pub view Tags() {
+  live boxes = place_tags(game.round.plan.changes)
+
+  for i, change in game.round.plan.changes key change.item {
+    box = @boxes[i] else continue
+    <Tag box={box} delay={game.round.delay_for(change)}/>
+  }
+}
+
+view Tag(box: Bounds, delay: Int?) {
+  live middle = box.center()
 
   <g class="mark" class.missed={delay is none}>
-    <Frame class="frame" bounds={change.reach} margin={5.0}/>
-    <rect class="tag" x={@x - 33.0} y={@y - 11.0} width="66" height="22" rx="11"/>
-    <text x={@x} y={@y + 5.5}>{wording.delay_text(delay)}</text>
+    // The margin leaves room in the box for the outline.
+    <Frame class="tag" bounds={box} margin={-1.0} radius={11.0}/>
+    <text x={to_units(@middle.x)} y={to_units(@middle.y) + 5.5}>{wording.delay_text(delay)}</text>
   </g>
 }

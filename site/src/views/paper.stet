@@ -28,13 +28,13 @@ fn bent_points(shape: Shape, breath: Breath) -> Text {
 fn to_tenths(length: F64) -> F64 { (length * 10.0).round() / 10.0 }
 
 // A rounded box, `margin` units outside the bounds.
-pub view Frame(bounds: Bounds, margin: F64, ...rect) {
+pub view Frame(bounds: Bounds, margin: F64, radius: F64 = 9.0, ...rect) {
   <rect
     x={to_units(bounds.left) - margin}
     y={to_units(bounds.top) - margin}
     width={to_units(bounds.width()) + 2.0 * margin}
     height={to_units(bounds.height()) + 2.0 * margin}
-    rx="9"
+    rx={radius}
     ...
   />
 }

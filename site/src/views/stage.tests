@@ -46,10 +46,21 @@ test "random play doesn't break the page" {
   open_night().run_random_steps(30)
 }
 
-test "the zoom buttons don't cover a furnishing on a phone that's on its side" {
+fn keeps_buttons_off_furniture(tab: BrowserTab) -> Bool {
+  (buttons, pieces) = (tab.bounding_boxes(css(".stage button")), tab.bounding_boxes(css(".piece")))
+  buttons.size >= 2
+    and pieces.size == 43
+    and pieces.all(box => not buttons.any(button => button.overlaps(box)))
+}
+
+test "the zoom buttons don't cover a furnishing on a phone, either way up, by night or at dawn" {
+  set_time_limit(120s)
   tab = open_on_phone()
-  tab.resize(844, 390)
-  buttons = tab.bounding_boxes(css(".stage button"))
-  expect tab.bounding_boxes(css(".piece"))
-    .all(box => not buttons.any(button => button.overlaps(box)))
+  (width, height) = each((375, 620), (844, 390))
+  tab.resize(width, height)
+  expect keeps_buttons_off_furniture(tab)
+  tab.tap("Lights out")
+  expect keeps_buttons_off_furniture(tab)
+  skip_to_dawn(tab)
+  expect keeps_buttons_off_furniture(tab)
 }
