@@ -1,12 +1,20 @@
 import icons { Icon }
 import widgets/toasts
+import ./diary
 import ./game
+import ./session { Session }
 import ./sound
 import ./views/ledger { Ledger }
 import ./views/stage { Stage }
 import ./views/dawn { DawnPanel }
 import ./views/dusk { DuskPanel }
 import ./views/watch { WatchPanel }
+
+// No handler or task can swap the session for a new one, and so get round its claims.
+claim never uses Session.new except [game.session]
+
+// The diary gets a night only as it ends.
+claim before diary.record(_) { Session.wake_up returned true }
 
 view Page() {
   <main class="dark">

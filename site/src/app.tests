@@ -1,7 +1,9 @@
 import test_tabs { BrowserTab, css, open_tab, role, wait }
+import ./deal { deal }
 import ./playing {
   clock_color, number_in, open_night, piece, skip_to_dawn, start_night, window_edge,
 }
+import ./wording { story_of }
 
 with test_tabs
 
@@ -100,6 +102,21 @@ test "a pause stops the night and hides the furniture" {
   expect tab.count(css(".halo.mistaken")) == 1
   tab.click("Keep watching")
   expect tab.count(css(".piece")) == 43 and tab.texts(role(:timer)) == ["10:10 pm"]
+}
+
+test "the list of changes is the same at dawn, whatever was done in the night" {
+  tab = start_night()
+  wait(1s)
+  for label in ["stove", "cat", "Pause"] { tab.click(label) }
+  tab.press("escape")
+  tab.hide()
+  tab.show()
+  for label in ["Pause", "Keep watching", "fern"] { tab.click(label) }
+  skip_to_dawn(tab)
+  expect tab.texts(css(".eyebrow")) == ["Night no. 1"]
+  expect tab.has_text(css(".verdict"), "1 of 9 caught") and tab.has_text(css(".verdict"), "2 false")
+  expect tab.texts(css(".ledger tbody tr > :first-child")).sorted()
+    == deal(1).changes.map(story_of).sorted()
 }
 
 test "the night waits while its tab is hidden" {

@@ -4,29 +4,28 @@ import ./deal { deal }
 import ./diary
 import ./report
 import ./furnishings { Furnishing }
-import ./night { Time }
-import ./round { Round, Verdict }
+import ./round { Verdict }
+import ./session { Session }
 import ./snore { Breath, Snorer }
 import ./stopwatch { Stopwatch }
 
 const night_count = 9999
 
-pub type Phase = dusk | night | paused | dawn
 pub data Outcome { furnishing: Furnishing, verdict: Verdict }
 
 // An address such as "?night=12" asks for a particular night.
-pub var number = router.query("night")?.to_int() else any_number()
-pub var round = Round(deal(@number))
-pub var phase = Phase.dusk
-pub var time: Time = 0
+var session = first_session(router.query("night")?.to_int() else any_number())
 pub var last_outcome: Outcome? = none
 pub var snorer = if prefers_stillness() { Snorer.whiffler } else { Snorer.rumbler }
 
-pub live breath = if @phase is :night | :paused {
-  snore.breath_at(@time, @snorer)
-} else {
-  Breath {}
-}
+pub live number = @session.number
+pub live round = @session.round
+pub live phase = @session.phase
+pub live time = @session.time
+
+pub live breath = if @session.is_under_way() { snore.breath_at(@time, @snorer) } else { Breath {} }
+
+fn first_session(number: Int) -> Session { Session(number, deal(number)) }
 
 fn any_number() -> Int { 1 + Random.below(night_count) }
 
@@ -34,35 +33,27 @@ pub fn prefers_stillness() -> Bool { Window.matches_media("(prefers-reduced-moti
 
 pub fn choose_snorer(chosen: Snorer) { @snorer = chosen }
 
-pub fn fall_asleep() {
-  if @phase is :dusk | :paused { @phase = :night }
-}
+pub fn fall_asleep() { @session.fall_asleep() }
 
-pub fn pause() {
-  if @phase == :night { @phase = :paused }
-}
+pub fn pause() { @session.pause() }
 
 pub fn guess(furnishing: Furnishing) {
-  if @phase != :night { return }
-  verdict = @round.guess(Int(furnishing), @time)
+  verdict = @session.guess(Int(furnishing)) else return
   @last_outcome = Outcome { furnishing, verdict }
   if @round.is_over(@time) { wake_up() }
 }
 
 pub fn wake_up() {
-  if @phase is not :night | :paused { return }
-  @phase = :dawn
-  diary.record(report.sightings(@round))
+  if @session.wake_up() { diary.record(report.sightings(@round)) }
 }
 
 pub fn next_night() {
+  next = any_number()
+  if not @session.begin_again(next, deal(next)) { return }
+  @last_outcome = none
+
   // Otherwise a reload would bring back the night that a link had asked for.
   router.replace("/")
-  @number = any_number()
-  @round = Round(deal(@number))
-  @phase = :dusk
-  @time = 0
-  @last_outcome = none
 }
 
 task pass_the_night {
@@ -71,7 +62,7 @@ task pass_the_night {
   var watch = await Stopwatch.start()
   while not @round.is_over(@time) {
     passed = await watch.next_frame()
-    @time = min(@time + passed, night.length)
+    @session.pass(passed)
   }
 
   wake_up()
