@@ -1,0 +1,109 @@
+// Plays nights other than the first, and on a device that asks for less motion.
+import test_tabs { BrowserTab, becomes_true, css, open_blank_tab, wait }
+import ./drawing { Drawing }
+import ./geometry { to_units }
+import ./playing { open_night, piece, skip_to_dawn, start_night }
+
+with test_tabs
+
+fn chart(tab: BrowserTab, by: Str) -> List<Text> { tab.texts(css("figure[aria-label$='{by}'] li")) }
+
+// This also notices if a link stops leading to the night that it used to.
+test "night 2027's figures are those that were worked out by hand" {
+  set_time_limit(120s)
+  tab = start_night(2027)
+
+  // The clicks come at 5, 8, 9, 12, 20, 24, 29 and 40 seconds. The slippers begin at 36.
+  for (pause, label) in [
+    (5s, "armchair"), (3s, "bathtub"), (1s, "slippers"), (3s, "lantern"), (8s, "portrait"),
+    (4s, "pan rack"), (5s, "vase"), (11s, "telescope"),
+  ] {
+    wait(pause)
+    tab.click(label)
+  }
+
+  skip_to_dawn(tab)
+  expect tab.texts(css(".verdict"))
+    == ["7 of 9 caught You watched until 1:20 am, with 1 false alarm."]
+  expect chart(tab, "size") == ["Large 7.2 s 3/3", "Medium 4.0 s 2/3", "Small 7.0 s 2/3"]
+  expect chart(tab, "floor") == ["Attic 8.0 s 2/3", "Upstairs 5.0 s 2/3", "Downstairs 5.8 s 3/3"]
+  expect tab.has_text(css(".biggest-miss"), "The slippers crept to the right.")
+  expect tab.texts(css(".mark text"))
+    == ["5.0 s", "3.5 s", "3.0 s", "6.5 s", "11.0 s", "1.5 s", "13.0 s", "Missed", "Missed"]
+  expect tab.texts(css(".ledger tbody tr")) == [
+    "The pan rack turned from purple to yellow. Medium Kitchen 11:52 pm 1.5 s",
+    "The lantern went out. Small Attic 10:45 pm 3.0 s",
+    "The bathtub lost its bubbles. Large Bathroom 10:22 pm 3.5 s",
+    "The armchair lost its arms. Large Parlor 10:00 pm 5.0 s",
+    "The portrait lost its beard. Medium Bedroom 11:07 pm 6.5 s",
+    "The vase grew. Small Parlor 11:30 pm 11.0 s",
+    "The telescope grew. Large Attic 12:15 am 13.0 s",
+    "The gramophone turned from blue to red. Medium Attic 12:37 am Missed",
+    "The slippers crept to the right. Small Bedroom 1:00 am Missed",
+  ]
+}
+
+fn night_number(tab: BrowserTab) -> Int {
+  tab.texts(css(".eyebrow"))[0].strip_prefix("Night no. ")?.to_int() else panic("it has no number")
+}
+
+fn shows(tab: BrowserTab, furnishing: Furnishing, drawing: Drawing) -> Bool {
+  polygons = drawing.shapes.map(shape => {
+    points = shape.corners.map(corner => "{to_units(corner.x)},{to_units(corner.y)} ").join("")
+    "polygon[fill='rgb({shape.color.red} {shape.color.green} {shape.color.blue})'][points='{points}']"
+  })
+
+  tab.count(piece(furnishing.label, inside: "> " + polygons.join(" + ") + ":last-child")) == 1
+    and tab.count(piece(furnishing.label, inside: "polygon")) == polygons.size
+}
+
+test "the page draws the very polygons that the rules judged, on the next night too" {
+  set_time_limit(120s)
+  tab = open_night(24)
+  for _ in 0..2 {
+    plan = deal(night_number(tab))
+    for item, furnishing in Furnishing.all { expect shows(tab, furnishing, plan.dusk[item]) }
+    tab.click("Lights out")
+    skip_to_dawn(tab)
+    for item, furnishing in Furnishing.all {
+      expect shows(tab, furnishing, plan.change_of(item)?.after else plan.dusk[item])
+    }
+
+    tab.click("Another night")
+  }
+}
+
+// Asking for a box moves this to Chromium, which won't click something that's covered.
+test "under a foghorn, every change of a second night can be clicked, and goes in the diary" {
+  set_time_limit(120s)
+  tab = start_night(81)
+  expect tab.bounding_box(css(".stage")).y == 0.0
+  skip_to_dawn(tab)
+  tab.click("Another night")
+  tab.click("Foghorn")
+  tab.click("Lights out")
+  wait(37_800ms)
+  for change in deal(night_number(tab)).changes { tab.click(Furnishing.all[change.item].label) }
+  expect tab.texts(css(".verdict .figure")) == ["9 of 9 caught"]
+  tab.click("Last 2 nights")
+  for by in ["size", "floor"] {
+    expect chart(tab, by).count(row => row.ends_with(" 3/6")) == 3
+  }
+}
+
+test "less motion means the gentlest snorer, and a replay that waits to be asked for" {
+  set_time_limit(120s)
+  (is_reduced, chosen) = each((true, "Whiffler"), (false, "Rumbler"))
+  tab = open_blank_tab()
+  tab.set_reduced_motion(is_reduced)
+  tab.set_frame_rate(5)
+  tab.visit("/?night=24")
+  expect tab.texts(css("[aria-pressed=true]")) == [chosen]
+
+  tab.click("Lights out")
+  skip_to_dawn(tab)
+  expect becomes_true(5s, () => tab.texts(css(".hour")) != ["6:00 am"]) == not is_reduced
+  tab.click("The night in a second")
+  expect becomes_true(1s, () => tab.texts(css(".hour")) == ["10:00 pm"])
+  expect becomes_true(3s, () => tab.texts(css(".hour")) == ["6:00 am"])
+}
