@@ -38,11 +38,6 @@ fn changed_in_row(before: Drawing, after: Drawing, wall: Color, columns: [Int], 
   claim result == columns.count(x => differs_at(before, after, wall, Point { x, y }))
 
   (was, now) = (slices(before, y), slices(after, y))
-  prove every x in columns {
-    differs_at(before, after, wall, Point { x, y })
-      == (color_in(was, wall, x).contrast(color_in(now, wall, x)) >= clear_contrast)
-  }
-
   if was == now { return 0 }
   columns.count(x => color_in(was, wall, x).contrast(color_in(now, wall, x)) >= clear_contrast)
 }
@@ -55,13 +50,7 @@ fn slices(drawing: Drawing, y: Int) -> List<Slice> {
   }
 
   var found = List<Slice>()
-  for at, shape in drawing.shapes {
-    invariant every wall: Color {
-      every x: Int {
-        shown(found, wall, x) == color_at(drawing.shapes[..at], wall, Point { x, y })
-      }
-    }
-
+  for shape in drawing.shapes {
     crossings = crossings_of(shape, y)
     if not crossings.is_empty() { found.push(Slice { color: shape.color, crossings }) }
   }
@@ -98,9 +87,7 @@ fn crossing(from: Point, to: Point, y: Int) -> Int {
 fn color_in(row: [Slice], wall: Color, x: Int) -> Color {
   claim result == shown(row, wall, x)
 
-  for at, slice in reverse row {
-    invariant shown(row, wall, x) == shown(row[..at], wall, x)
-
+  for slice in reverse row {
     if is_inside(slice.crossings, x) { return slice.color }
   }
 
@@ -109,6 +96,7 @@ fn color_in(row: [Slice], wall: Color, x: Int) -> Color {
 
 fn is_inside(crossings: [Int], x: Int) -> Bool { crossings.count(edge => x < edge) % 2 == 1 }
 
+// What color_in gives, in a form that a proof can follow as slices are added.
 spec fn shown(row: [Slice], wall: Color, x: Int) -> Color {
   top = row.last() else return wall
   if is_inside(top.crossings, x) { top.color } else { shown(row[..row.size - 1], wall, x) }

@@ -15,8 +15,6 @@ pub fn between(from: Int, to: Int, progress: Progress) -> Int {
 pub proof fn small_step(from: Int, to: Int, earlier: Progress, later: Progress) {
   require earlier <= later <= earlier + complete / 40
   claim (between(from, to, later) - between(from, to, earlier)).abs() <= (to - from).abs() / 40 + 1
-
-  prove ((to - from) * later - (to - from) * earlier).abs() <= (to - from).abs() * 25
 }
 
 expect between(100, 200, 250) == 125
