@@ -13,39 +13,79 @@ It's written in Stet, whose pages are experimental. It has only been tried in Ch
 
 - **At dusk,** study the house for as long as you like, choose how hard he snores, and put the lights out.
 - **At night,** which lasts 96 seconds, click whatever seems different, or use Tab and Enter. On a touch screen you can zoom in. Clicking a furnishing that hasn't begun to change is a false alarm, and five of those wake him and end the night.
-- **At dawn,** the night replays in one second with the house at rest, and a slider shows any moment of it. Charts compare your times by size and by floor, for tonight or for your last ten nights, which the browser keeps. A table shows every change.
+- **At dawn,** the night replays in one second with the house at rest, and a slider shows any moment of it. Each change has a frame, and a tag with your time. Charts compare your times by size and by floor, for tonight or for your last ten nights, which the browser keeps. A table shows every change.
 
 Each night has a number, and an address such as `/?night=12` always gives the same one. If your device asks for less motion, the page starts with the gentlest snorer, and the replay waits to be asked for.
 
 ## How the brief was read
 
-- "Changes never overlap" is taken to be about space. Several run at once: they start 4.5 seconds apart, and each takes 48.
+- "Changes never overlap" is taken to be about space. Several run at once: they start 4.5 seconds apart, and each takes 48. One change's marks at dawn mustn't hide another either.
 - "Accepts a change" is taken to mean that it goes on the round's list. A click on it counts from the moment that it begins, and its detection time runs from that moment too.
 - "Size" is the furnishing's full size, and "location" is its floor. A night has one change of each size on each floor, so that neither comparison skews the other.
 - If a night ends early, everything that wasn't caught counts as missed, even if it hadn't begun.
 
 ## The rules, and what's proved
 
-A furnishing is a stack of solid polygons, and the rules judge the same polygons that the page draws. The files named here are in site/src.
+A furnishing is a stack of solid polygons, and the rules judge those. The files named here are in site/src. No proof says what a view draws, so it's only tested that the page shows the same polygons, and that a click reaches the right furnishing. The proofs are about calls that return, and leave out numbers so large that they overflow.
 
-**The list of changes is fixed, and each is claimed only once** (round.stet). It's proved that no guess alters the list or an earlier catch, and that a guess is a catch exactly when that change has begun, hasn't been caught, and the night isn't over. It's also proved that a guess at a furnishing whose drawing differs from dusk's is never a false alarm. That clicks reach the right furnishing is only tested.
+### The list of changes is fixed, and each is claimed only once
 
-**Changes never overlap or hide one another** (plan.stet). It's proved that with the house at rest, a changing furnishing stays all night in a box that no other furnishing enters, and that two changes' boxes have a gap between them. That the gap survives the hardest snores is only tested. During a snore, something such as a vase may dip slightly into what it stands on, but those two never both change in one night.
+Proved (round.stet, session.stet, app.stet):
 
-**A change's beginning and end are plainly different** (change.stet). It's proved that a change is accepted exactly when it can be made gradually and its measured difference is at least 400 square units, in a house that's 920 wide. It's also proved that its drawing is the beginning at dusk and the end at dawn. The measure (difference.stet) counts the area that shows a clearly different color against the room's wall, and gives nothing for red against green alone. It's proved to be zero for identical drawings, and is otherwise only tested. Its thresholds are a judgment, and haven't been tried on players.
+- Until dawn, no step of the game alters the night's number, its list or an earlier catch, or turns the clock back. Another night can begin only at dawn. That covers steps that are added to the session later, and no handler or task can make a new session.
+- A guess is a catch exactly when the night is running, and that change has begun and hasn't been caught. A guess at a furnishing whose drawing differs from dusk's is never a false alarm.
+- Time passes and guesses count only while the night is running, and not in a pause.
+- A night is over exactly when its time is up, everything is caught, or there have been five false alarms. It can't end twice, and the diary is written only by a handler or task that has just ended one.
 
-The "biggest miss" at dawn is proved to be the uncaught change with the largest measured difference.
+Where that stops: the session is a private var of game.stet, and code in that one file could still keep a copy and put it back later. None does. It's only tested that the page moves to dawn once the night is over, and that a double click is one false alarm.
 
-Everything else is only tested: that a night has its nine changes, the snore, the charts, the table, the slider, the saved nights and the layout on a phone. The tests check that sound doesn't break the page, but nobody has listened to it.
+### Changes never overlap or hide one another
+
+Proved (plan.stet, tags.stet):
+
+- With the house at rest, a changing furnishing stays all night in a box that no other furnishing enters, and two changes' boxes are at least 4 units apart.
+- The box that's chosen for a tag at dawn is beside its own change, and covers no change's box and no other tag. It may cover a furnishing that doesn't change.
+
+Only tested:
+
+- Snores leave at least 2 units between any two furnishings that could both be changing, and push no furnishing more than 1.5 units into another, as a candlestick dips into its mantelpiece. That's tried at each eighth of every change, on a grid that spans all of the snorers' breaths, and changes are checked to be apart at random moments of random nights (crowding.tests).
+- In the picture, only the tags are drawn in front of the furnishings, and they keep off the changes. Halos and dawn's frames go behind. A phone's zoom buttons keep off the furnishings until you zoom in.
+- Every change finds room for its tag. One that was hemmed in would have just its frame.
+
+Nothing checks the keyboard's focus ring, which can lie 1.5 units over a neighbor, or the passing notice that a link was copied.
+
+### A change's beginning and end are plainly different
+
+Proved (change.stet, difference.stet, plan.stet):
+
+- A change is accepted exactly when it can be made gradually and its measured difference is at least 400 square units, in a house that's 920 wide. What's accepted is the change that was proposed, and admitting it leaves the house at dusk as it was.
+- The measure equals a plain count of the square units in whose middles the two drawings show clearly different colors, against the room's wall.
+- The drawing that the page asks for is the change's beginning at dusk, and its end at dawn. So at dawn each furnishing on the list is plainly different, and all the others are just as they were.
+- On the way, no corner goes more than a fortieth of its journey in a second, give or take a tenth of a unit.
+
+Only tested:
+
+- Which colors are clearly different. Red against green alone counts for nothing.
+- How well that count stands for the true area. Every change that a night could propose is painted a second way (plainness.tests). Near the threshold, the measure is within 35 square units of a count that's 25 times as fine. Each change that's accepted alters at least 396 in front of the real cottage, with its stripes and shelves.
+
+The thresholds are a judgment, and haven't been tried on players.
+
+### The morning's figures
+
+It's proved (report.stet) that each change counts once in each chart, in the row for its size or floor, and either as a miss or by the time from its beginning to its catch. An average leaves out the misses, and is right to the millisecond. The "biggest miss" is the uncaught change with the largest measured difference. Sorting the furnishings into sizes is only tested.
+
+### The rest
+
+Everything else is only tested: that a night has its nine changes and tells their stories truly, the snore, how the charts and the table are drawn, the slider, the saved nights, the layout on a phone, and the defaults for less motion. The page's figures are compared with ones worked out by hand for nights 1 and 2027. The tests check that sound doesn't break the page, but nobody has listened to it.
 
 ## The code
 
 | In site/src | What's there |
 |-|-|
-| drawing, difference, change, plan, round | The rules, which know nothing of cottages or pages |
+| drawing, difference, change, plan, round, session | The rules, which know nothing of cottages or pages |
 | furnishings, rooms, look, art/ | The cottage's contents. To add a furnishing, sketch it in art/ and give it a row in each table of furnishings.stet |
 | deal, twists | Making up a night, by proposing changes to the rules |
-| snore, report | The bending of the house, and the morning's figures |
+| snore, report, tags | The bending of the house, the morning's figures, and where its tags go |
 | game, replay, diary, sound | The page's state |
 | app, views/ | What it shows |
 
