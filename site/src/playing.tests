@@ -9,13 +9,22 @@
 //     27.0 s  round window  medium  attic       crept to the left
 //     31.5 s  cake          small   downstairs  shrank
 //     36.0 s  cello         large   attic       lost its bow
-import test_tabs { BrowserTab, css, open_tab, wait }
+import test_tabs { BrowserTab, css, open_blank_tab, open_tab, wait }
 
 // Sound would move a test to Chromium, which is slower than the simulated browser.
 pub fn open_night(number: Int = 1) -> BrowserTab {
   tab = open_tab("/?night={number}")
   if tab.is_visible("Mute") { tab.click("Mute") }
   tab.set_frame_rate(5)
+  tab
+}
+
+pub fn open_on_phone() -> BrowserTab {
+  tab = open_blank_tab()
+  tab.add_touch_screen()
+  tab.resize(375, 620)
+  tab.set_frame_rate(5)
+  tab.visit("/?night=1")
   tab
 }
 

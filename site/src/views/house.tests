@@ -1,5 +1,7 @@
-import test_tabs { css, wait }
-import ../playing { open_night, piece }
+import test_tabs { BrowserTab, css, wait }
+import ../bulk { bulk_of }
+import ../furnishings { Furnishing }
+import ../playing { open_night, open_on_phone, piece }
 
 with test_tabs
 
@@ -16,4 +18,40 @@ test "a click counts if the snore carries the furnishing off before the button c
   expect tab.bounding_box(piece("top hat")).y > pressed_at.y + pressed_at.height / 2.0
   tab.pointer_up()
   expect tab.texts(css(".news")) == ["You caught the top hat!"]
+}
+
+type Pointer = mouse | finger
+
+// Presses the middle of a furnishing, and keeps still until it's time to let go.
+fn hold(tab: BrowserTab, pointer: Pointer, furnishing: Furnishing, time: Duration) {
+  box = tab.bounding_box(piece(furnishing.label))
+  (x, y) = (box.x + box.width / 2.0, box.y + box.height / 2.0)
+  if pointer == :mouse {
+    tab.point_at(css(".stage"), x, y)
+    tab.pointer_down()
+    wait(time)
+    tab.pointer_up()
+  } else {
+    tab.finger_down(css(".stage"), x, y)
+    wait(time)
+    tab.finger_up()
+  }
+}
+
+// Each press spans the fastest part of the hardest snore, which is enough to carry off a small
+// furnishing. A night has room for four false alarms.
+test "a press that keeps still is one guess, at the furnishing that was pressed" {
+  set_time_limit(120s)
+  pointer = each(Pointer.all)
+  small = Furnishing.all.filter(furnishing => bulk_of(furnishing) == :small)
+  furnishings = each(small.chunks(4).list())
+  tab = if pointer == :mouse { open_night() } else { open_on_phone() }
+  for label in ["Foghorn", "Lights out"] { tab.press_in(label, "enter") }
+  wait(2100ms)
+  for earlier, furnishing in furnishings {
+    if earlier > 0 { wait(3600ms) }
+    hold(tab, pointer, furnishing, 400ms)
+    expect tab.has_text(css(".news"), "the {furnishing.label}")
+    expect tab.count(css(".halo")) == earlier + 1
+  }
 }

@@ -1,16 +1,7 @@
-import test_tabs { BrowserTab, css, open_blank_tab, wait }
-import ../playing { open_night, piece, skip_to_dawn }
+import test_tabs { BrowserTab, css, wait }
+import ../playing { open_night, open_on_phone, piece, skip_to_dawn }
 
 with test_tabs
-
-fn open_on_phone() -> BrowserTab {
-  tab = open_blank_tab()
-  tab.add_touch_screen()
-  tab.resize(375, 620)
-  tab.set_frame_rate(5)
-  tab.visit("/?night=1")
-  tab
-}
 
 fn shows_whole_house(tab: BrowserTab) -> Bool {
   tab.bounding_box(css(".stage")).y == 0.0 and not tab.overflows_horizontally(css("html"))
