@@ -3,6 +3,7 @@ import ../art/cottage
 import ../furnishings { Furnishing }
 import ../game
 import ../night { Time }
+import ../pointer
 import ./marks { Frames, Tags }
 import ./outdoors { Outdoors }
 import ./paper { Frame, Shapes }
@@ -15,24 +16,34 @@ live building = cottage.shapes()
 
 pub view House(time: Time, shows_marks: Bool) {
   live slow_time: Time = time - time % redraw_time
-  live is_awake = game.phase is :dusk | :dawn
 
   <svg class="house" viewBox="-590 -845 1180 885" role="group" aria-label="The cottage">
-    <Outdoors time={@slow_time}/>
-    <g class="building"><Shapes shapes={@building} breath={game.breath}/></g>
-    <Sleeper breath={game.breath} is_awake={@is_awake}/>
-    if not @is_awake {
-      <Zeds breath={game.breath} time={time}/>
-      <Halos time={@slow_time}/>
-    }
-    if shows_marks { <Frames/> }
+    // A click comes here if it began on a furnishing and ended off it.
+    <g role="presentation" on.click={pointer.click(none, event)}>
+      <g on.pointerdown={pointer.press_scenery()}>
+        <Scenery time={time} slow_time={@slow_time}/>
+        if shows_marks { <Frames/> }
+      </g>
 
-    // A pause empties the house, so that it can't be used for a long, still look.
-    if game.phase != :paused {
-      for furnishing in Furnishing.all { <Piece furnishing={furnishing} time={@slow_time}/> }
-    }
-    if shows_marks { <Tags/> }
+      // A pause empties the house, so that it can't be used for a long, still look.
+      if game.phase != :paused {
+        for furnishing in Furnishing.all { <Piece furnishing={furnishing} time={@slow_time}/> }
+      }
+      if shows_marks { <Tags/> }
+    </g>
   </svg>
+}
+
+view Scenery(time: Time, slow_time: Time) {
+  live is_awake = game.phase is :dusk | :dawn
+
+  <Outdoors time={slow_time}/>
+  <g class="building"><Shapes shapes={@building} breath={game.breath}/></g>
+  <Sleeper breath={game.breath} is_awake={@is_awake}/>
+  if not @is_awake {
+    <Zeds breath={game.breath} time={time}/>
+    <Halos time={slow_time}/>
+  }
 }
 
 view Piece(furnishing: Furnishing, time: Time) {
@@ -50,7 +61,8 @@ view Piece(furnishing: Furnishing, time: Time) {
     tabindex={if @is_in_play { 0 }}
     aria-label={furnishing.label}
     transform={game.breath.near(@bounds.center()).text()}
-    on.click={game.guess(furnishing)}
+    on.pointerdown={pointer.press(furnishing, event)}
+    on.click={pointer.click(furnishing, event)}
     on.keydown.enter={game.guess(furnishing)}
     on.keydown.space.prevent={game.guess(furnishing)}
   >

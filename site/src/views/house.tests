@@ -1,7 +1,7 @@
 import test_tabs { BrowserTab, css, wait }
 import ../bulk { bulk_of }
 import ../furnishings { Furnishing }
-import ../playing { open_night, open_on_phone, piece }
+import ../playing { open_night, open_on_phone, piece, start_night }
 
 with test_tabs
 
@@ -54,4 +54,24 @@ test "a press that keeps still is one guess, at the furnishing that was pressed"
     expect tab.has_text(css(".news"), "the {furnishing.label}")
     expect tab.count(css(".halo")) == earlier + 1
   }
+}
+
+test "a press that's dragged away is no guess, and nor is a later click where it began" {
+  set_time_limit(120s)
+  tab = start_night()
+  wait(1700ms)
+  box = tab.bounding_box(piece("lantern"))
+  (x, y) = (box.x + box.width / 2.0, box.y + 5.0)
+  release = each(css(".stage"), css(".panel"))
+  tab.point_at(css(".stage"), x, y)
+  tab.pointer_down()
+  tab.point_at(release, 10.0, 10.0)
+  tab.pointer_up()
+
+  // The snore has taken the lantern away by now.
+  wait(1s)
+  tab.point_at(css(".stage"), x, y)
+  tab.pointer_down()
+  tab.pointer_up()
+  expect tab.count(css(".halo")) == 0
 }

@@ -18,7 +18,7 @@ test "at dawn, nothing that's drawn in front of the furnishings touches a change
   number = each(81, 130)
   tab = start_night(number)
   skip_to_dawn(tab)
-  in_front = tab.bounding_boxes(css(".piece ~ :not(.piece), .house ~ *"))
+  in_front = tab.bounding_boxes(css(".piece ~ :not(.piece), .house > * ~ *, .house ~ *"))
   expect tab.count(css(".piece ~ .mark .tag")) == 9 and in_front.size >= 9
   for time in ["0", "48000", "96000"] {
     tab.type("Time of night", time)
@@ -36,6 +36,6 @@ test "at night, nothing at all is drawn in front of the furnishings" {
   tab = start_night()
   wait(3s)
   for label in ["stove", "cat"] { tab.click(label) }
-  expect tab.count(css(".halo")) == 2 and tab.count(css(".house > .piece")) == 43
+  expect tab.count(css(".halo")) == 2 and tab.count(css(".house > :only-child > .piece")) == 43
   expect tab.count(css(".piece ~ :not(.piece)")) == 0
 }
