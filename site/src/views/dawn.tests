@@ -1,0 +1,24 @@
+import test_tabs { BrowserTab, css, role, wait }
+import ../playing { open_on_phone, skip_to_dawn }
+
+with test_tabs
+
+const notice = css("[data-kind]")
+
+fn is_house_clear(tab: BrowserTab) -> Bool {
+  if tab.count(notice) == 0 { return true }
+  pieces = tab.bounding_boxes(css(".piece"))
+  tab.bounding_boxes(notice).all(box => not pieces.any(piece => piece.overlaps(box)))
+}
+
+test "daring a friend twice doesn't cover the next night's furnishings" {
+  set_time_limit(120s)
+  tab = open_on_phone()
+  tab.resize(640, 360)
+  tab.press_in("Lights out", "enter")
+  skip_to_dawn(tab)
+  for _ in 0..2 { tab.click("Dare a friend") }
+  expect tab.has_text(notice, "Copied a link")
+  for label in ["Another night", "Lights out"] { tab.press_in(label, "enter") }
+  expect is_house_clear(tab)
+}
