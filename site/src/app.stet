@@ -16,6 +16,9 @@ claim never uses Session.new except [game.session]
 // The diary gets a night only as it ends.
 claim before diary.record(_) { Session.wake_up returned true }
 
+// Nothing can take back a plain toast, so one could stay over the house when the night begins.
+claim never uses toasts.show
+
 view Page() {
   <main class="dark">
     <Stage/>
