@@ -46,6 +46,7 @@ h3 { font: 600 1rem var(--font-sans) }
 .figure { font-family: var(--font-heading); font-size: 2.6rem; font-variant-numeric: lining-nums tabular-nums; line-height: 1.1 }
 .choice > button { width: 100% }
 [role=tabpanel] { padding-top: 0.9rem }
+.link { overflow-wrap: anywhere }
 .extras { justify-content: space-evenly }
 .choice { --gap: 0.5rem }
 .grand { position: sticky; bottom: 0.75rem; height: 3.25rem; font-size: 1.1rem; font-weight: 600 }

@@ -13,6 +13,9 @@ import ./paper { Thumbnail }
 
 type Span = tonight | lately
 
+// The link to this night, if the browser wouldn't copy it.
+var uncopied_link: Text? = none
+
 pub view DawnPanel() {
   <div class="verdict" role="status">
     <h2 class="figure">"{game.round.catches.size} of {game.round.plan.changes.size} caught"</h2>
@@ -33,6 +36,9 @@ view WhatNext() {
     <button class="primary" on.click={game.next_night()}>
       <Icon name={icons.moon_star}/>"Another night"
     </button>
+    if @uncopied_link is some(link) {
+      <p class="link" role="alert">"Send them this link: {link}"</p>
+    }
     <div class="row extras">
       <button class="ghost small" on.click={Window.scroll_to("ledger")}>
         <Icon name={icons.arrow_down}/>"Every change"
@@ -44,15 +50,27 @@ view WhatNext() {
   </div>
 }
 
+// Its toast goes when it's stopped, so there's never more than one.
 action copy_link() {
-  skip if running
+  restart if running
 
   link = "{window.location.origin}{window.location.pathname}?night={game.number}"
-  if await Clipboard.write(link) {
-    toasts.show("Copied a link to this very night.", kind: :success)
-  } else {
-    toasts.show("Send them this link: {link}", duration: 0s)
+  @uncopied_link = if await Clipboard.write(link) { none } else { link }
+  if @uncopied_link is none {
+    _ = await toasts.show_with_button(
+      "Copied a link to this night.",
+      "OK",
+      kind: :success,
+      duration: 5s,
+    )
   }
+}
+
+task forget_the_link {
+  run while game.phase != :dawn
+
+  copy_link.stop()
+  @uncopied_link = none
 }
 
 view Comparisons() {
