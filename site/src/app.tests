@@ -70,6 +70,20 @@ test "the keyboard can catch a change" {
   expect tallies(tab) == ["1 of 9 caught", "0 of 5 false alarms"]
 }
 
+test "a key that's held down is one guess, whether or not a change begins meanwhile" {
+  tab = start_night()
+  key = each("enter", "space")
+  tab.focus(each("cat", "alarm clock"))
+  tab.key_down(key)
+  for _ in 0..5 {
+    wait(1s)
+    tab.key_repeat(key)
+  }
+
+  tab.key_up(key)
+  expect tallies(tab) == ["0 of 9 caught", "1 of 5 false alarms"]
+}
+
 test "a double click on something that hasn't changed is one false alarm" {
   tab = start_night()
   tab.double_click("cello")
