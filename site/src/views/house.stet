@@ -63,8 +63,8 @@ view Piece(furnishing: Furnishing, time: Time) {
     transform={game.breath.near(@bounds.center()).text()}
     on.pointerdown={pointer.press(furnishing, event)}
     on.click={pointer.click(furnishing, event)}
-    on.keydown.enter={game.guess(furnishing)}
-    on.keydown.space.prevent={game.guess(furnishing)}
+    on.keydown.enter={if not event.repeat { game.guess(furnishing) }}
+    on.keydown.space.prevent={if not event.repeat { game.guess(furnishing) }}
   >
     <Frame class="target" bounds={@bounds} margin={0.0}/>
     <Shapes shapes={@drawing.shapes}/>
