@@ -3,12 +3,14 @@ import widgets/toasts
 import ./diary
 import ./game
 import ./session { Session }
-import ./sound
+import ./sound { Oscillators, Speaker }
 import ./views/ledger { Ledger }
 import ./views/stage { Stage }
 import ./views/dawn { DawnPanel }
 import ./views/dusk { DuskPanel }
 import ./views/watch { WatchPanel }
+
+with Speaker = Oscillators {}
 
 // No handler or task can swap the session for a new one, and so get round its claims.
 claim never uses Session.new except [game.session]

@@ -12,7 +12,7 @@ var audio: AudioContext? = none
 
 // A note slides from one pitch to another. Its times are in seconds, and `peak` is when it's
 // loudest.
-data Note {
+pub data Note {
   from: F64,
   to: F64,
   length: F64,
@@ -20,6 +20,11 @@ data Note {
   peak: F64 = 0.01,
   delay: F64 = 0.0,
   is_raspy: Bool = false,
+}
+
+// A test can't hear the browser, so it listens here.
+pub port Speaker {
+  play(note: Note)
 }
 
 pub fn toggle() { @wanted.set(not @is_on) }
@@ -59,7 +64,16 @@ task answer_guesses {
 }
 
 fn play(note: Note) {
-  if not @is_on { return }
+  if @is_on { Speaker.play(note) }
+}
+
+pub data Oscillators {}
+
+pub Oscillators is Speaker {
+  fn play(self, note: Note) { synthesize(note) }
+}
+
+fn synthesize(note: Note) {
   if @audio is none and window.supports("AudioContext") { @audio = AudioContext() }
   context = @audio else return
   start = context.current_time + note.delay
