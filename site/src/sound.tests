@@ -1,4 +1,4 @@
-import test_tabs { BrowserTab, open_tab, wait }
+import test_tabs { BrowserTab, css, open_tab, wait }
 
 type FakeSpeaker {}
 
@@ -21,6 +21,7 @@ fn times_heard(pitch: F64) -> Int {
 }
 
 fn thuds() -> Int { times_heard(120.0) }
+fn chimes() -> Int { times_heard(659.3) }
 
 test "he snores in and out, until he's muted" {
   tab = start_aloud()
@@ -36,4 +37,15 @@ test "a second false alarm on the same furnishing is heard too" {
   wait(3s)
   tab.click("cat")
   expect thuds() == 2
+}
+
+// The stove is changing from the start, the alarm clock begins at 4.5 s, and the cat never does.
+test "after any guesses, there's been a thud for each false alarm and a chime for each catch" {
+  set_time_limit(120s)
+  tab = start_aloud()
+  for pause in [1s, each(500ms, 2500ms), 2500ms] {
+    wait(pause)
+    tab.press_in(each("stove", "alarm clock", "cat"), "enter")
+    expect tab.texts(css(".panel h3")) == ["{chimes()} of 9 caught", "{thuds()} of 5 false alarms"]
+  }
 }
