@@ -4,6 +4,7 @@ import ./deal { deal }
 import ./diary
 import ./report
 import ./furnishings { Furnishing }
+import ./night { Time }
 import ./round { Verdict }
 import ./session { Session }
 import ./snore { Breath, Snorer }
@@ -11,7 +12,8 @@ import ./stopwatch { Stopwatch }
 
 const night_count = 9999
 
-pub data Outcome { furnishing: Furnishing, verdict: Verdict }
+// The time tells a guess from the same one made earlier, so that each gets its sound.
+pub data Outcome { furnishing: Furnishing, verdict: Verdict, time: Time }
 
 // An address such as "?night=12" asks for a particular night.
 var session = first_session(router.query("night")?.to_int() else any_number())
@@ -39,7 +41,7 @@ pub fn pause() { @session.pause() }
 
 pub fn guess(furnishing: Furnishing) {
   verdict = @session.guess(Int(furnishing)) else return
-  @last_outcome = Outcome { furnishing, verdict }
+  @last_outcome = Outcome { furnishing, verdict, time: @time }
   if @round.is_over(@time) { wake_up() }
 }
 
