@@ -12,17 +12,27 @@ It's written in Stet, whose pages are experimental. It has only been tried in Ch
 ## Playing
 
 - **At dusk,** study the house for as long as you like, choose how hard he snores, and put the lights out.
-- **At night,** which lasts 96 seconds, click whatever seems different, or use Tab and Enter. On a touch screen you can zoom in. Clicking a furnishing that hasn't begun to change is a false alarm, and five of those wake him and end the night.
+- **At night,** which lasts 96 seconds, click whatever seems different, or go back from the Pause button with Shift+Tab and press Enter. A click counts for the furnishing that you pressed, even if a snore carries it off before you let go. On a touch screen you can pinch or use the buttons to zoom in. Clicking a furnishing that hasn't begun to change is a false alarm, and five of those wake him and end the night. A pause hides the furnishings, and lets you skip to dawn.
 - **At dawn,** the night replays in one second with the house at rest, and a slider shows any moment of it. Each change has a frame, and a tag with your time. Charts compare your times by size and by floor, for tonight or for your last ten nights, which the browser keeps. A table shows every change.
 
 Each night has a number, and an address such as `/?night=12` always gives the same one. If your device asks for less motion, the page starts with the gentlest snorer, and the replay waits to be asked for.
 
+## Questions for the owner
+
+The brief doesn't settle these. Each says what the game does today, and what it could do.
+
+1. **Should a change that never began count as missed?** If a night ends early, everything that wasn't caught is a miss. Skip to dawn at once, and you get "0 of 9", a "biggest miss" that you couldn't have seen, and nine misses in your last ten nights. Those changes could be left out of the figures.
+2. **Should a double tap at night be a guess?** On a touch screen it zooms in, but on a furnishing it's a guess as well, and may cost a false alarm. Telling the two apart would delay every tap by about a third of a second.
+3. **Should a click on the place where something was count?** Only the furnishing as it is now can be clicked, so a click where the hat's rabbit used to be does nothing. It could be a catch, if the pointer's shape didn't give the place away.
+4. **Should a click count before there's anything to see?** It's a catch from the moment that a change begins, so a lucky guess can score a fraction of a second. Such a guess could count for nothing.
+5. **Is "size" the furnishing's or the change's?** It's the furnishing's at full size, so a cello that loses its thin bow is "Large". The charts could go by how much changed, as the "biggest miss" does.
+6. **Should a reload keep the night?** It loses the night that's being played, or its dawn. From a link, the same night starts afresh, and goes into your last ten nights each time that it's finished.
+
 ## How the brief was read
 
 - "Changes never overlap" is taken to be about space. Several run at once: they start 4.5 seconds apart, and each takes 48. One change's marks at dawn mustn't hide another either.
-- "Accepts a change" is taken to mean that it goes on the round's list. A click on it counts from the moment that it begins, and its detection time runs from that moment too.
-- "Size" is the furnishing's full size, and "location" is its floor. A night has one change of each size on each floor, so that neither comparison skews the other.
-- If a night ends early, everything that wasn't caught counts as missed, even if it hadn't begun.
+- "Accepts a change" is taken to mean that it goes on the round's list. Its detection time runs from the moment that it begins.
+- "Location" is the furnishing's floor. A night has one change of each size on each floor, so that neither comparison skews the other.
 
 ## The rules, and what's proved
 
@@ -32,12 +42,18 @@ A furnishing is a stack of solid polygons, and the rules judge those. The files 
 
 Proved (round.stet, session.stet, app.stet):
 
-- Until dawn, no step of the game alters the night's number, its list or an earlier catch, or turns the clock back. Another night can begin only at dawn. That covers steps that are added to the session later, and no handler or task can make a new session.
+- Until dawn, no step of the game alters the night's number, its list or an earlier catch, or turns the clock back. Another night can begin only at dawn. That covers methods that are added to the session later.
 - A guess is a catch exactly when the night is running, and that change has begun and hasn't been caught. A guess at a furnishing whose drawing differs from dusk's is never a false alarm.
 - Time passes and guesses count only while the night is running, and not in a pause.
-- A night is over exactly when its time is up, everything is caught, or there have been five false alarms. It can't end twice, and the diary is written only by a handler or task that has just ended one.
+- Guesses stop counting once the time is up, everything is caught, or there have been five false alarms. A night can't end twice, and one is recorded in the diary only just after it has ended.
 
-Where that stops: the session is a private var of game.stet, and code in that one file could still keep a copy and put it back later. None does. It's only tested that the page moves to dawn once the night is over, and that a double click is one false alarm.
+Where that stops: game.stet could still replace the whole session, with an earlier copy or with one that a new function in session.stet had built. And a new function in diary.stet could alter the saved nights. None does either.
+
+Only tested:
+
+- Dawn comes when the night is over or is skipped, and no sooner.
+- A wrong guess costs a false alarm. A double click or a held key costs just one.
+- A press counts for the furnishing that it began on, by mouse or by finger, and a drag doesn't count.
 
 ### Changes never overlap or hide one another
 
@@ -50,33 +66,35 @@ Only tested:
 
 - Snores leave at least 2 units between any two furnishings that could both be changing, and push no furnishing more than 1.5 units into another, as a candlestick dips into its mantelpiece. That's tried at each eighth of every change, on a grid that spans all of the snorers' breaths, and changes are checked to be apart at random moments of random nights (crowding.tests).
 - In the picture, only the tags are drawn in front of the furnishings, and they keep off the changes. Halos and dawn's frames go behind. A phone's zoom buttons keep off the furnishings until you zoom in.
+- The notice that a link was copied keeps off the furnishings on four sizes of screen, and goes when you leave the dawn.
 - Every change finds room for its tag. One that was hemmed in would have just its frame.
 
-Nothing checks the keyboard's focus ring, which can lie 1.5 units over a neighbor, or the passing notice that a link was copied.
+Nothing checks the keyboard's focus ring, which can lie 1.5 units over a neighbor.
 
 ### A change's beginning and end are plainly different
 
 Proved (change.stet, difference.stet, plan.stet):
 
-- A change is accepted exactly when it can be made gradually and its measured difference is at least 400 square units, in a house that's 920 wide. What's accepted is the change that was proposed, and admitting it leaves the house at dusk as it was.
-- The measure equals a plain count of the square units in whose middles the two drawings show clearly different colors, against the room's wall.
+- A change is accepted exactly when it can be made gradually, its measured difference is at least 400 square units, and there's room for it. The house is 920 units wide. What's accepted is the change that was proposed, and admitting it leaves the house at dusk as it was.
+- The measure equals a plain count of the square units in whose middles the two drawings show clearly different colors, against a flat wall.
 - The drawing that the page asks for is the change's beginning at dusk, and its end at dawn. So at dawn each furnishing on the list is plainly different, and all the others are just as they were.
 - On the way, no corner goes more than a fortieth of its journey in a second, give or take a tenth of a unit.
 
 Only tested:
 
 - Which colors are clearly different. Red against green alone counts for nothing.
+- That the wall is the color of the furnishing's room, and that colors change gradually too.
 - How well that count stands for the true area. Every change that a night could propose is painted a second way (plainness.tests). Near the threshold, the measure is within 35 square units of a count that's 25 times as fine. Each change that's accepted alters at least 396 in front of the real cottage, with its stripes and shelves.
 
 The thresholds are a judgment, and haven't been tried on players.
 
 ### The morning's figures
 
-It's proved (report.stet) that each change counts once in each chart, in the row for its size or floor, and either as a miss or by the time from its beginning to its catch. An average leaves out the misses, and is right to the millisecond. The "biggest miss" is the uncaught change with the largest measured difference. Sorting the furnishings into sizes is only tested.
+It's proved (report.stet) that each change counts once in each chart, in the row for its size or floor, and either as a miss or by the time from its beginning to its catch. An average leaves out the misses, and is right to the millisecond. The "biggest miss" is the uncaught change with the largest measured difference. The proof covers each row's counts and average. Its separate dots, and sorting the furnishings into sizes, are only tested.
 
 ### The rest
 
-Everything else is only tested: that a night has its nine changes and tells their stories truly, the snore, how the charts and the table are drawn, the slider, the saved nights, the layout on a phone, and the defaults for less motion. The page's figures are compared with ones worked out by hand for nights 1 and 2027. The tests check that sound doesn't break the page, but nobody has listened to it.
+Everything else is only tested: that a night has its nine changes and tells their stories truly, the snore, how the charts and the table are drawn, the slider, the saved nights, the layout on a phone, and the defaults for less motion. The page's figures are compared with ones worked out by hand for nights 1 and 2027. The tests check that each catch and false alarm makes its sound, but nobody has listened to them. Showing a link that the browser won't copy has only been tried by hand.
 
 ## The code
 
@@ -86,7 +104,7 @@ Everything else is only tested: that a night has its nine changes and tells thei
 | furnishings, rooms, look, art/ | The cottage's contents. To add a furnishing, sketch it in art/ and give it a row in each table of furnishings.stet |
 | deal, twists | Making up a night, by proposing changes to the rules |
 | snore, report, tags | The bending of the house, the morning's figures, and where its tags go |
-| game, replay, diary, sound | The page's state |
+| game, pointer, replay, diary, sound | The page's state |
 | app, views/ | What it shows |
 
 It uses Stet's look, icons, dialog, tabs, toasts and data_table. It uses zoomable only on touch screens, since with a mouse the house is large enough, and a double click shouldn't zoom it. It leaves out tooltips, since every control but the speaker has words, and shortcuts, since the few commands are all buttons in plain view. Stet has no part for charts here, so those are drawn by hand.
