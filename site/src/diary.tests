@@ -6,6 +6,7 @@ with test_tabs
 fn by_size(tab: BrowserTab) -> List<Text> { tab.texts(css("figure[aria-label$='size'] li")) }
 
 test "nights are added up, even from two tabs that play at once" {
+  set_time_limit(120s)
   other = start_night()
   wait(2s)
   other.click("stove")

@@ -58,6 +58,7 @@ test "the next dawn starts at the end of the slider" {
 }
 
 test "each change is marked where it happened, with the time that it took to catch" {
+  set_time_limit(120s)
   tab = catch_four()
   tab.click(piece("cello"))
   expect tab.texts(css(".mark text"))

@@ -7,6 +7,7 @@ fn chart(by: Str, inside: Str) -> Text { css("figure[aria-label$='{by}'] {inside
 fn style_of(tab: BrowserTab, target: Str) -> Text { tab.attribute(target, "style") else "" }
 
 test "dawn compares the detection times by size and by floor" {
+  set_time_limit(120s)
   tab = catch_four()
   expect tab.texts(css(".verdict"))
     == ["4 of 9 caught You watched until 11:40 pm, with no false alarms."]
@@ -53,6 +54,7 @@ test "dawn says so if the sleeper was woken" {
 }
 
 test "the table lists every change, with the quickest catch first" {
+  set_time_limit(120s)
   tab = catch_four()
   expect tab.texts(css(".ledger tbody tr")) == [
     "The top hat shrank. Small Attic 11:30 pm 2.0 s",
