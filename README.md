@@ -88,6 +88,10 @@ Only tested:
 
 The thresholds are a judgment, and haven't been tried on players.
 
+### A link always gives the same night
+
+People send links to each other, so no night's house or list may change. It's proved (app.stet) that a night always begins as the one that its number deals. It's tested (links.tests) that nights 1 to 200 are still dealt as fingerprints.txt records them, down to each corner, color, story and starting time. Reading the number from the address is only tested, on a few nights.
+
 ### The morning's figures
 
 It's proved (report.stet) that each change counts once in each chart, in the row for its size or floor, and either as a miss or by the time from its beginning to its catch. An average leaves out the misses, and is right to the millisecond. The "biggest miss" is the uncaught change with the largest measured difference. The proof covers each row's counts and average. Its separate dots, and sorting the furnishings into sizes, are only tested.
@@ -101,7 +105,7 @@ Everything else is only tested: that a night has its nine changes and tells thei
 | In site/src | What's there |
 |-|-|
 | drawing, difference, change, plan, round, session | The rules, which know nothing of cottages or pages |
-| furnishings, rooms, look, art/ | The cottage's contents. To add a furnishing, sketch it in art/ and give it a row in each table of furnishings.stet |
+| furnishings, rooms, look, art/ | The cottage's contents. Adding a furnishing or redrawing one would change the nights that links lead to, so don't |
 | deal, twists | Making up a night, by proposing changes to the rules |
 | snore, report, tags | The bending of the house, the morning's figures, and where its tags go |
 | game, pointer, replay, diary, sound | The page's state |

@@ -1,5 +1,6 @@
 import icons { Icon }
 import widgets/toasts
+import ./deal { deal }
 import ./diary
 import ./game
 import ./session { Session }
@@ -14,6 +15,10 @@ with Speaker = Oscillators {}
 
 // No handler or task can swap the session for a new one, and so get round its claims.
 claim never uses Session.new except [game.session]
+
+// Whether it's reached by a link or by "Another night", a night is the one that its number deals.
+claim before Session.new(number, plan) { identical(plan, deal(number)) }
+claim before Session.begin_again(_, number, plan) { identical(plan, deal(number)) }
 
 // The diary gets a night only as it ends.
 claim before diary.record(_) { Session.wake_up returned true }
