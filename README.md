@@ -40,18 +40,19 @@ A furnishing is a stack of solid polygons, and the rules judge those. The files 
 
 ### The list of changes is fixed, and each is claimed only once
 
-Proved (round.stet, session.stet, app.stet):
+Proved (round.stet, session.stet, tonight.stet, app.stet):
 
-- Until dawn, no step of the game alters the night's number, its list or an earlier catch, or turns the clock back. Another night can begin only at dawn. That covers methods that are added to the session later.
+- Until dawn, no step of the game alters the night's number, its list or an earlier catch, or turns the clock back. Another night can begin only at dawn. That covers steps that are added later, and one that would put back an earlier copy of the session.
 - A guess is a catch exactly when the night is running, and that change has begun and hasn't been caught. A guess at a furnishing whose drawing differs from dusk's is never a false alarm.
 - Time passes and guesses count only while the night is running, and not in a pause.
 - Guesses stop counting once the time is up, everything is caught, or there have been five false alarms. A night can't end twice, and one is recorded in the diary only just after it has ended.
 
-Where that stops: game.stet could still replace the whole session, with an earlier copy or with one that a new function in session.stet had built. And a new function in diary.stet could alter the saved nights. None does either.
+Where that stops: no claim can say that `advance` stays the only function in tonight.stet to set the session. And a new function in diary.stet could alter the saved nights. None does either.
 
 Only tested:
 
 - Dawn comes when the night is over or is skipped, and no sooner.
+- The page shows the same catches and false alarms after a pause, a hidden tab or a press of Mute.
 - A wrong guess costs a false alarm. A double click or a held key costs just one.
 - A press counts for the furnishing that it began on, by mouse or by finger, and a drag doesn't count.
 
@@ -108,7 +109,7 @@ Everything else is only tested: that a night has its nine changes and tells thei
 | furnishings, rooms, look, art/ | The cottage's contents. Adding a furnishing or redrawing one would change the nights that links lead to, so don't |
 | deal, twists | Making up a night, by proposing changes to the rules |
 | snore, report, tags | The bending of the house, the morning's figures, and where its tags go |
-| game, pointer, replay, diary, sound | The page's state |
+| tonight, game, pointer, replay, diary, sound | The page's state |
 | app, views/ | What it shows |
 
 It uses Stet's look, icons, dialog, tabs, toasts and data_table. It uses zoomable only on touch screens, since with a mouse the house is large enough, and a double click shouldn't zoom it. It leaves out tooltips, since every control but the speaker has words, and shortcuts, since the few commands are all buttons in plain view. Stet has no part for charts here, so those are drawn by hand.

@@ -5,6 +5,7 @@ import ./diary
 import ./game
 import ./session { Session }
 import ./sound { Oscillators, Speaker }
+import ./tonight
 import ./views/ledger { Ledger }
 import ./views/stage { Stage }
 import ./views/dawn { DawnPanel }
@@ -14,7 +15,7 @@ import ./views/watch { WatchPanel }
 with Speaker = Oscillators {}
 
 // No handler or task can swap the session for a new one, and so get round its claims.
-claim never uses Session.new except [game.session]
+claim never uses Session.new except [tonight.held]
 
 // Whether it's reached by a link or by "Another night", a night is the one that its number deals.
 claim before Session.new(number, plan) { identical(plan, deal(number)) }

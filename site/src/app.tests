@@ -63,6 +63,55 @@ test "a change can be claimed only once" {
   expect tab.count(css(".halo.caught")) == 1 and tab.count(css(".trophies .thumbnail")) == 1
 }
 
+test "a catch stands after a pause, though the night was paused before it too" {
+  set_time_limit(120s)
+  tab = start_night()
+  wait(2s)
+  for label in ["Pause", "Keep watching"] { tab.click(label) }
+  wait(8s)
+  for label in ["stove", "Pause", "Keep watching"] { tab.click(label) }
+  expect tallies(tab) == ["1 of 9 caught", "0 of 5 false alarms"]
+  tab.click("stove")
+  expect tab.texts(css(".news")) == ["You've already caught the stove."]
+}
+
+type Interruption = pause | escape | hide | mute
+
+fn interrupt(tab: BrowserTab, interruption: Interruption) {
+  match interruption {
+    :pause => for label in ["Pause", "Keep watching"] { tab.click(label) }
+    :escape => {
+      tab.click("Pause")
+      tab.press("escape")
+    }
+    :hide => {
+      tab.hide()
+      tab.show()
+    }
+    :mute => for label in ["Unmute", "Mute"] { tab.click(label) }
+  }
+}
+
+// The stove, the alarm clock and the curtains have each begun by their turn.
+test "however the night is interrupted, its catches and false alarms stand until dawn" {
+  set_time_limit(120s)
+  tab = start_night()
+  interruption = each(Interruption.all)
+  interrupt(tab, interruption)
+  for earlier, label in ["stove", "alarm clock", "curtains"] {
+    wait(4s)
+    for guessed in [label, "cat"] { tab.press_in(guessed, "enter") }
+    interrupt(tab, interruption)
+    tab.press_in(label, "enter")
+    expect tab.texts(css(".news")) == ["You've already caught the {label}."]
+    expect tallies(tab) == ["{earlier + 1} of 9 caught", "{earlier + 1} of 5 false alarms"]
+  }
+
+  skip_to_dawn(tab)
+  expect tab.texts(css(".verdict"))
+    == ["3 of 9 caught You watched until 11:00 pm, with 3 false alarms."]
+}
+
 test "the keyboard can catch a change" {
   tab = start_night()
   wait(3s)

@@ -14,22 +14,26 @@ pub type Session {
   claim if @phase == :dusk {
     @time == 0 and @round.catches.size == 0 and @round.false_alarms.is_empty()
   }
-  // Until dawn, it's the same night with the same list, and nothing that's happened is undone.
-  claim every method {
-    old @phase == :dawn
-      or (@number == old @number
-        and identical(@round.plan, old @round.plan)
-        and @time >= old @time
-        and @round.false_alarms.size >= old @round.false_alarms.size
-        and (@phase != :dusk or old @phase == :dusk)
-        and every item, time in old @round.catches { @round.catches.get(item) == time })
-  }
+  claim every method { @can_follow(old self) }
   // Time passes and guesses count only while the night is running.
   claim every method except [begin_again] {
     old @phase == :night or (@time == old @time and identical(@round, old @round))
   }
   // A night that has ended can't be taken up again, or end twice.
   claim every method except [begin_again] { old @phase != :dawn or @phase == :dawn }
+
+pub spec fn Session.can_follow(self, was: Session) -> Bool {
+  // A night that has ended stays as it is until the next dusk.
+  if was.phase == :dawn { return identical(self, was) or @phase == :dusk }
+
+  // Until then, it's the same night with the same list, and nothing that's happened is undone.
+  @number == was.number
+    and identical(@round.plan, was.round.plan)
+    and @time >= was.time
+    and @round.false_alarms.size >= was.round.false_alarms.size
+    and (@phase != :dusk or was.phase == :dusk)
+    and every item, time in was.round.catches { @round.catches.get(item) == time }
+}
 
 pub fn Session.new(number: Int, take plan: Plan) -> Session {
   claim result.phase == :dusk and result.number == number and identical(result.round.plan, plan)

@@ -1,0 +1,22 @@
+// Holds the one session. A type's claims don't stop its var from being given an earlier copy, so
+// every step of the game has to come through `advance`. Nothing else belongs in this file.
+import router
+import ./deal { deal }
+import ./session { Session }
+
+const night_count = 9999
+
+// An address such as "?night=12" asks for a particular night.
+var held = first_session(router.query("night")?.to_int() else any_number())
+
+pub live session = @held
+
+fn first_session(number: Int) -> Session { Session(number, deal(number)) }
+
+pub fn any_number() -> Int { 1 + Random.below(night_count) }
+
+pub fn advance(take next: Session) {
+  proved require next.can_follow(@held)
+
+  @held = next
+}
