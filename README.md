@@ -45,9 +45,9 @@ Proved (round.stet, session.stet, tonight.stet, app.stet):
 - Until dawn, no step of the game alters the night's number, its list or an earlier catch, or turns the clock back. Another night can begin only at dawn. That covers steps that are added later, and one that would put back an earlier copy of the session.
 - A guess is a catch exactly when the night is running, and that change has begun and hasn't been caught. A guess at a furnishing whose drawing differs from dusk's is never a false alarm.
 - Time passes and guesses count only while the night is running, and not in a pause.
-- Guesses stop counting once the time is up, everything is caught, or there have been five false alarms. A night can't end twice, and one is recorded in the diary only just after it has ended.
+- Guesses stop counting once the time is up, everything is caught, or there have been five false alarms. A night can't end twice.
 
-Where that stops: no claim can say that `advance` stays the only function in tonight.stet to set the session. And a new function in diary.stet could alter the saved nights. None does either.
+Where that stops: no claim can say that `advance` stays the only function in tonight.stet to set the session.
 
 Only tested:
 
@@ -93,13 +93,17 @@ The thresholds are a judgment, and haven't been tried on players.
 
 People send links to each other, so no night's house or list may change. It's proved (app.stet) that a night always begins as the one that its number deals. It's tested (links.tests) that nights 1 to 200 are still dealt as fingerprints.txt records them, down to each corner, color, story and starting time. Reading the number from the address is only tested, on a few nights.
 
+### Saved nights change only when a night ends
+
+It's proved (app.stet) that a night is recorded only just after it has ended, and with its own figures. The compiler checks that nothing else writes to the browser's storage, apart from the sound's switch. It's only tested that the switch saves just its own setting, that a night is recorded once, and that recording it keeps the nine before.
+
 ### The morning's figures
 
 It's proved (report.stet) that each change counts once in each chart, in the row for its size or floor, and either as a miss or by the time from its beginning to its catch. An average leaves out the misses, and is right to the millisecond. The "biggest miss" is the uncaught change with the largest measured difference. The proof covers each row's counts and average. Its separate dots, and sorting the furnishings into sizes, are only tested.
 
 ### The rest
 
-Everything else is only tested: that a night has its nine changes and tells their stories truly, the snore, how the charts and the table are drawn, the slider, the saved nights, the layout on a phone, and the defaults for less motion. The page's figures are compared with ones worked out by hand for nights 1 and 2027. The tests check that each catch and false alarm makes its sound, but nobody has listened to them. Showing a link that the browser won't copy has only been tried by hand.
+Everything else is only tested: that a night has its nine changes and tells their stories truly, the snore, how the charts and the table are drawn, the slider, the layout on a phone, and the defaults for less motion. The page's figures are compared with ones worked out by hand for nights 1 and 2027. The tests check that each catch and false alarm makes its sound, but nobody has listened to them. Showing a link that the browser won't copy has only been tried by hand.
 
 ## The code
 

@@ -3,6 +3,7 @@ import widgets/toasts
 import ./deal { deal }
 import ./diary
 import ./game
+import ./report
 import ./session { Session }
 import ./sound { Oscillators, Speaker }
 import ./tonight
@@ -21,8 +22,16 @@ claim never uses Session.new except [tonight.held]
 claim before Session.new(number, plan) { identical(plan, deal(number)) }
 claim before Session.begin_again(_, number, plan) { identical(plan, deal(number)) }
 
-// The diary gets a night only as it ends.
-claim before diary.record(_) { Session.wake_up returned true }
+// The diary gets a night only as it ends, and what it gets is that night's figures.
+claim before diary.record(sightings) {
+  Session.wake_up returned true and any tonight.advance(ended) returned _ {
+    ended.phase == :dawn and sightings == report.sightings(ended.round)
+  }
+}
+
+// Nothing else writes to the browser's storage, apart from the sound's switch.
+claim never uses diary.record except [game.wake_up]
+claim never uses Storage.set except [diary.record, sound.toggle]
 
 // Nothing can take back a plain toast, so one could stay over the house when the night begins.
 claim never uses toasts.show

@@ -37,6 +37,37 @@ test "only the latest ten nights are kept" {
   expect by_size(tab) == ["Large – 0/30", "Medium – 0/30", "Small – 0/30"]
 }
 
+// Works each control in turn, and looks at the browser's storage after each.
+fn expect_diary_kept(tab: BrowserTab, controls: [Str]) {
+  before = tab.stored(:local, "diary")
+  expect before is not none
+  for control in controls {
+    tab.click(control)
+    wait(300ms)
+    expect tab.stored(:local, "diary") == before
+  }
+}
+
+test "from one dawn to the next, no control changes the saved nights" {
+  set_time_limit(120s)
+  tab = start_night()
+  wait(1s)
+  skip_to_dawn(tab)
+  first = tab.stored(:local, "diary")
+  tab.reload()
+  expect tab.stored(:local, "diary") == first
+  expect_diary_kept(tab, [
+    "Unmute", "Mute", "Foghorn", "Lights out", "stove", "cat", "Pause", "Keep watching", "Pause",
+  ])
+
+  tab.click("Skip to dawn")
+  expect tab.stored(:local, "diary") != first
+  expect_diary_kept(tab, [
+    "Last 2 nights", "Tonight", "The night in a second", "Marks", "Every change", "Size",
+    "Dare a friend", "OK", "Another night", "Lights out",
+  ])
+}
+
 test "dawn still comes if the diary is damaged or can't be saved" {
   tab = start_night()
   if each(true, false) {

@@ -1,6 +1,7 @@
 // The snores and the chimes, which are all made from oscillators.
 import browser
 import storage
+import ./diary
 import ./game
 import ./snore
 
@@ -27,7 +28,12 @@ pub port Speaker {
   play(note: Note)
 }
 
-pub fn toggle() { @wanted.set(not @is_on) }
+pub fn toggle() {
+  // app.stet lets this write to storage, but not for the diary's sake.
+  claim never uses diary.saved
+
+  @wanted.set(not @is_on)
+}
 
 live is_breathing_in = game.time % snore.length < snore.fullest
 
