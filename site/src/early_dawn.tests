@@ -1,0 +1,55 @@
+// Nights that end before all of their changes have begun.
+import test_tabs { BrowserTab, css, wait }
+import ./playing { skip_to_dawn, start_night }
+
+with test_tabs
+
+const tags = css(".mark text")
+const table_times = css(".ledger tbody tr > :last-child")
+
+fn chart(tab: BrowserTab, by: Str) -> List<Text> { tab.texts(css("figure[aria-label$='{by}'] li")) }
+
+fn not_begun(count: Size) -> List<Text> { List.filled(count, Text("Not begun")) }
+
+fn catch_stove_and_skip(caught_at: Duration, skipped_at: Duration) -> BrowserTab {
+  tab = start_night()
+  wait(caught_at)
+  tab.press_in("stove", "enter")
+  wait(skipped_at - caught_at)
+  skip_to_dawn(tab)
+  tab
+}
+
+test "after 12 seconds, two changes are missed and six haven't begun" {
+  set_time_limit(120s)
+  tab = catch_stove_and_skip(10s, 12s)
+  expect tab.texts(css(".verdict .figure")) == ["1 of 9 caught"]
+  expect tab.texts(each(tags, table_times)) == ["10.0 s", "Missed", "Missed"] + not_begun(6)
+  expect tab.has_text(css(".biggest-miss"), "The curtains drew themselves shut.")
+  expect chart(tab, "size") == ["Large 10.0 s 1/2", "Medium – 0/0", "Small – 0/1"]
+  expect chart(tab, "floor") == ["Attic – 0/0", "Upstairs – 0/2", "Downstairs 10.0 s 1/1"]
+}
+
+test "after 2 seconds, nothing is missed" {
+  tab = catch_stove_and_skip(1s, 2s)
+  expect tab.texts(each(tags, table_times)) == ["1.0 s"] + not_begun(8)
+  expect tab.count(css(".biggest-miss")) == 0
+}
+
+test "the last nights leave out what hadn't begun, and stay as they are when a friend is dared" {
+  set_time_limit(120s)
+  tab = catch_stove_and_skip(10s, 12s)
+  tab.reload()
+  tab.click("Lights out")
+  wait(1s)
+  for label in ["cat", "wardrobe", "trunk", "fern", "teapot"] {
+    wait(1s)
+    tab.press_in(label, "enter")
+  }
+
+  expect tab.texts(tags) == ["Missed", "Missed"] + not_begun(7)
+  expect tab.has_text(css(".biggest-miss"), "The stove went out.")
+  if each(false, true) { tab.click("Dare a friend") }
+  tab.click("Last 2 nights")
+  expect chart(tab, "size") == ["Large 10.0 s 1/3", "Medium – 0/0", "Small – 0/2"]
+}
