@@ -1,6 +1,9 @@
 // Nights that end before all of their changes have begun.
 import test_tabs { BrowserTab, css, wait }
+import ./deal { deal }
 import ./playing { skip_to_dawn, start_night }
+import ./round { Round }
+import ./wording { story_of }
 
 with test_tabs
 
@@ -52,4 +55,37 @@ test "the last nights leave out what hadn't begun, and stay as they are when a f
   if each(false, true) { tab.click("Dare a friend") }
   tab.click("Last 2 nights")
   expect chart(tab, "size") == ["Large 10.0 s 1/3", "Medium – 0/0", "Small – 0/2"]
+}
+
+// How many changes a chart counts, from rows such as "Large 10.0 s 1/2".
+fn total(rows: [Text]) -> Int {
+  rows.sum(row => row.cut_last('/').1?.to_int() else panic("a row has no count"))
+}
+
+// The nights end before the first change, on either side of the second and the last, and between.
+test "whenever a night ends, the misses are just the changes that a last guess would have caught" {
+  set_time_limit(120s)
+  (number, seconds) = each((1, 0), (6, 4), (24, 5), (81, 14), (114, 23), (130, 35), (2027, 37))
+  plan = deal(number)
+  catchable = plan.changes.filter(change => {
+    var round = Round(plan)
+    round.guess(change.item, seconds * 1000) == :caught
+  })
+
+  tab = start_night(number)
+  wait(1s * seconds)
+  skip_to_dawn(tab)
+  words =
+    plan.changes.map(change => Text(if catchable.has(change) { "Missed" } else { "Not begun" }))
+  for place in [tags, table_times] { expect tab.texts(place) == words }
+  for marked in [".missed .frame", ".missed .tag", ".ledger .missed"] {
+    expect tab.count(css(marked)) == catchable.size
+  }
+
+  for by in ["size", "floor"] { expect total(chart(tab, by)) == catchable.size }
+  if catchable.max_by(change => change.area) is some(biggest) {
+    expect tab.has_text(css(".biggest-miss"), story_of(biggest))
+  } else {
+    expect tab.count(css(".biggest-miss")) == 0
+  }
 }

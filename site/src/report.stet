@@ -91,3 +91,10 @@ pub fn biggest_miss(round: Round) -> Change? {
     .filter(change => not round.catches.has(change.item))
     .max_by(change => change.area)
 }
+
+// The player is blamed for just those changes that were there to be caught as the night ended.
+pub proof fn blames_fairly(round: Round, ended_at: Time) {
+  claim sightings(round).count(sighting => sighting.delay is none)
+    == round.plan.changes.count(change => change.start < ended_at and not round.catches.has(change.item))
+  claim if biggest_miss(round) is some(miss) { miss.start < ended_at }
+}
