@@ -14,6 +14,7 @@ It's written in Stet, whose pages are experimental. It has only been tried in Ch
 - **At dusk,** study the house for as long as you like, choose how hard he snores, and put the lights out.
 - **At night,** which lasts 96 seconds, click whatever seems different, or go back from the Pause button with Shift+Tab and press Enter. A click counts for the furnishing that you pressed, even if a snore carries it off before you let go. On a touch screen you can pinch or use the buttons to zoom in. Clicking a furnishing that hasn't begun to change is a false alarm, and five of those wake him and end the night. A pause hides the furnishings, and lets you skip to dawn.
 - **At dawn,** the night replays in one second with the house at rest, and a slider shows any moment of it. Each change has a frame, and a tag with your time. Charts compare your times by size and by floor, for tonight or for your last ten nights, which the browser keeps. A table shows every change.
+- **If the night ends early,** a change that no guess could yet have caught is "Not begun". It isn't a miss, and it's in no chart. The headline still counts out of nine, and the replay shows the whole night. A night in which nothing began is still one of your last ten, and nights that were saved with nine changes keep them all.
 
 Each night has a number, and an address such as `/?night=12` always gives the same one. If your device asks for less motion, the page starts with the gentlest snorer, and the replay waits to be asked for.
 
@@ -21,7 +22,6 @@ Each night has a number, and an address such as `/?night=12` always gives the sa
 
 The brief doesn't settle these. Each says what the game does today, and what it could do.
 
-1. **Should a change that never began count as missed?** If a night ends early, everything that wasn't caught is a miss. Skip to dawn at once, and you get "0 of 9", a "biggest miss" that you couldn't have seen, and nine misses in your last ten nights. Those changes could be left out of the figures.
 2. **Should a double tap at night be a guess?** On a touch screen it zooms in, but on a furnishing it's a guess as well, and may cost a false alarm. Telling the two apart would delay every tap by about a third of a second.
 3. **Should a click on the place where something was count?** Only the furnishing as it is now can be clicked, so a click where the hat's rabbit used to be does nothing. It could be a catch, if the pointer's shape didn't give the place away.
 4. **Should a click count before there's anything to see?** It's a catch from the moment that a change begins, so a lucky guess can score a fraction of a second. Such a guess could count for nothing.
@@ -99,7 +99,7 @@ It's proved (app.stet) that a night is recorded only just after it has ended, an
 
 ### The morning's figures
 
-It's proved (report.stet) that each change counts once in each chart, in the row for its size or floor, and either as a miss or by the time from its beginning to its catch. An average leaves out the misses, and is right to the millisecond. The "biggest miss" is the uncaught change with the largest measured difference. The proof covers each row's counts and average. Its separate dots, and sorting the furnishings into sizes, are only tested.
+It's proved (round.stet, report.stet) that a change is missed exactly when it had begun and wasn't caught, which is when a guess in the night's last moment of play would have caught it. Each change that had begun counts once in each chart, in the row for its size or floor, and either as a miss or by the time from its beginning to its catch. One that hadn't is in neither chart. An average leaves out the misses, and is right to the millisecond. The "biggest miss" is the missed change with the largest measured difference, and there's none if nothing was missed. The proof covers each row's counts and average. Its separate dots, sorting the furnishings into sizes, and that the views give these rules the time at which the night ended, are only tested.
 
 ### The rest
 

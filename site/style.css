@@ -85,6 +85,7 @@ h3 { font: 600 1rem var(--font-sans) }
 .ledger > p { margin: 0.25rem 0 1.25rem }
 .ledger strong { color: var(--caught) }
 .ledger strong.missed { color: var(--missed) }
+.ledger strong.not-begun { color: var(--muted-foreground); font-weight: 400 }
 
 @media (max-width: 40rem), (orientation: portrait) {
   main { grid-template-columns: minmax(0, 1fr) }

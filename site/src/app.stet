@@ -25,7 +25,7 @@ claim before Session.begin_again(_, number, plan) { identical(plan, deal(number)
 // The diary gets a night only as it ends, and what it gets is that night's figures.
 claim before diary.record(sightings) {
   Session.wake_up returned true and any tonight.advance(ended) returned _ {
-    ended.phase == :dawn and sightings == report.sightings(ended.round)
+    ended.phase == :dawn and sightings == report.sightings(ended.round, ended.time)
   }
 }
 

@@ -14,10 +14,10 @@ test "nights are added up, even from two tabs that play at once" {
   expect tab.count(role(:tab)) == 0
   skip_to_dawn(other)
 
-  expect by_size(other) == ["Large 2.0 s 1/3", "Medium – 0/3", "Small – 0/3"]
+  expect by_size(other) == ["Large 2.0 s 1/2", "Medium – 0/1", "Small – 0/2"]
   for either in [tab, other] {
     either.click("Last 2 nights")
-    expect by_size(either) == ["Large 6.0 s 3/6", "Medium – 0/6", "Small 4.8 s 2/6"]
+    expect by_size(either) == ["Large 6.0 s 3/4", "Medium – 0/2", "Small 4.8 s 2/4"]
   }
 }
 
@@ -30,11 +30,12 @@ test "only the latest ten nights are kept" {
     skip_to_dawn(tab)
     tab.reload()
     tab.click("Lights out")
+    wait(1s)
   }
 
   skip_to_dawn(tab)
   tab.click("Last 10 nights")
-  expect by_size(tab) == ["Large – 0/30", "Medium – 0/30", "Small – 0/30"]
+  expect by_size(tab) == ["Large – 0/10", "Medium – 0/0", "Small – 0/0"]
 }
 
 // Works each control in turn, and looks at the browser's storage after each.
@@ -76,6 +77,25 @@ test "dawn still comes if the diary is damaged or can't be saved" {
     tab.set_storage_full(true)
   }
 
+  wait(5s)
   skip_to_dawn(tab)
-  expect by_size(tab) == ["Large – 0/3", "Medium – 0/3", "Small – 0/3"]
+  expect by_size(tab) == ["Large – 0/1", "Medium – 0/0", "Small – 0/1"]
+}
+
+// The page once saved this for a night that ended after 2 seconds, with the stove caught.
+const older_diary = concat([
+  `{"nights":[{"sightings":[{"bulk":"large","floor":"downstairs","delay":2000},`,
+  `{"bulk":"small","floor":"upstairs"},{"bulk":"large","floor":"upstairs"},`,
+  `{"bulk":"medium","floor":"upstairs"},{"bulk":"small","floor":"attic"},`,
+  `{"bulk":"medium","floor":"downstairs"},{"bulk":"medium","floor":"attic"},`,
+  `{"bulk":"small","floor":"downstairs"},{"bulk":"large","floor":"attic"}]}]}`,
+])
+
+test "a night that was saved with all nine changes still counts them all" {
+  tab = start_night()
+  tab.store(:local, "diary", older_diary.utf8())
+  skip_to_dawn(tab)
+  expect by_size(tab) == ["Large – 0/0", "Medium – 0/0", "Small – 0/0"]
+  tab.click("Last 2 nights")
+  expect by_size(tab) == ["Large 2.0 s 1/3", "Medium – 0/3", "Small – 0/3"]
 }

@@ -31,6 +31,9 @@ test "after 12 seconds, two changes are missed and six haven't begun" {
   expect tab.has_text(css(".biggest-miss"), "The curtains drew themselves shut.")
   expect chart(tab, "size") == ["Large 10.0 s 1/2", "Medium – 0/0", "Small – 0/1"]
   expect chart(tab, "floor") == ["Attic – 0/0", "Upstairs – 0/2", "Downstairs 10.0 s 1/1"]
+
+  // An empty row isn't colored as one that's all misses is.
+  expect tab.texts(css(".all-missed")) == ["0/1", "0/2"]
 }
 
 test "after 2 seconds, nothing is missed" {
@@ -80,6 +83,10 @@ test "whenever a night ends, the misses are just the changes that a last guess w
   for place in [tags, table_times] { expect tab.texts(place) == words }
   for marked in [".missed .frame", ".missed .tag", ".ledger .missed"] {
     expect tab.count(css(marked)) == catchable.size
+  }
+
+  for marked in [".not-begun .frame", ".not-begun .tag", ".ledger .not-begun"] {
+    expect tab.count(css(marked)) == 9 - catchable.size
   }
 
   for by in ["size", "floor"] { expect total(chart(tab, by)) == catchable.size }

@@ -52,7 +52,7 @@ pub fn wake_up() {
   var session = tonight.session
   if not session.wake_up() { return }
   tonight.advance(session)
-  diary.record(report.sightings(session.round))
+  diary.record(report.sightings(session.round, session.time))
 }
 
 pub fn next_night() {

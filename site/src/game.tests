@@ -78,6 +78,9 @@ test "under a foghorn, every change of a second night can be clicked, and goes i
   set_time_limit(120s)
   tab = start_night(81)
   expect tab.bounding_box(css(".stage")).y == 0.0
+
+  // That's long enough to miss one change.
+  wait(1s)
   skip_to_dawn(tab)
   tab.click("Another night")
   tab.click("Foghorn")
@@ -87,7 +90,7 @@ test "under a foghorn, every change of a second night can be clicked, and goes i
   expect tab.texts(css(".verdict .figure")) == ["9 of 9 caught"]
   tab.click("Last 2 nights")
   for by in ["size", "floor"] {
-    expect chart(tab, by).count(row => row.ends_with(" 3/6")) == 3
+    expect chart(tab, by).map(row => Text(row[row.size - 4..])).sorted() == [" 3/3", " 3/3", " 3/4"]
   }
 }
 

@@ -56,7 +56,7 @@ pub fn skip_to_dawn(tab: BrowserTab) {
 }
 
 // Catches the stove after 10 s, the alarm clock after 7.5 s, the curtains after 6 s and the top hat
-// after 2 s, and misses the rest.
+// after 2 s, and misses the basin. The night ends at 20 s, before the other four begin.
 pub fn catch_four() -> BrowserTab {
   tab = start_night()
   for (pause, label) in [(10s, "stove"), (2s, "alarm clock"), (3s, "curtains"), (5s, "top hat")] {

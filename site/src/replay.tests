@@ -61,11 +61,13 @@ test "each change is marked where it happened, with the time that it took to cat
   set_time_limit(120s)
   tab = catch_four()
   tab.click(piece("cello"))
-  expect tab.texts(css(".mark text"))
-    == ["10.0 s", "7.5 s", "6.0 s", "Missed", "2.0 s", "Missed", "Missed", "Missed", "Missed"]
+  expect tab.texts(css(".mark text")) == [
+    "10.0 s", "7.5 s", "6.0 s", "Missed", "2.0 s", "Not begun", "Not begun", "Not begun",
+    "Not begun",
+  ]
 
   // The round window's frame covers all of its journey.
-  expect number_in(tab, css(".missed .frame[x='-170']"), "width") == 230.0
+  expect number_in(tab, css(".not-begun .frame[x='-170']"), "width") == 230.0
   tab.click("Marks")
   expect tab.count(css(".mark")) == 0
 }

@@ -7,23 +7,26 @@ import ./night { Time }
 import ./rooms { Floor }
 import ./round { Round }
 
-// What became of one change. It has no `delay` if it was missed.
+// What became of a change that had begun. It has no `delay` if it was missed.
 pub data Sighting { bulk: Bulk, floor: Floor, delay: Time? }
 pub Sighting is Json
 
 // One row of a comparison.
 pub data Group { label: Text, delays: List<Int>, missed: Int }
 
-pub fn sightings(round: Round) -> List<Sighting> {
-  claim result.size == round.plan.changes.size
-  claim every i, change in round.plan.changes {
+// A change that hadn't begun when the night ended is left out.
+pub fn sightings(round: Round, ended_at: Time) -> List<Sighting> {
+  spec counted = round.plan.changes.filter(change => round.fate_of(change, ended_at) != :not_begun)
+  claim result.size == counted.size
+  claim every i, change in counted {
     furnishing = Furnishing.all[change.item]
     result[i].delay == round.delay_for(change)
       and result[i].bulk == bulk_of(furnishing)
       and result[i].floor == furnishing.room.floor
   }
 
-  round.plan.changes.map(change => {
+  begun = round.plan.changes.filter(change => round.fate_of(change, ended_at) != :not_begun)
+  begun.map(change => {
     furnishing = Furnishing.all[change.item]
     Sighting {
       bulk: bulk_of(furnishing),
@@ -77,24 +80,29 @@ pub fn Group.average(self) -> Int? {
 }
 
 // The missed change that altered most of the picture.
-pub fn biggest_miss(round: Round) -> Change? {
-  claim (result is none) == round.is_all_caught()
+pub fn biggest_miss(round: Round, ended_at: Time) -> Change? {
+  claim (result is none)
+    == round.plan.changes.all(change => round.fate_of(change, ended_at) != :missed)
   claim if result is some(miss) {
     round.plan.changes.has(miss)
-      and not round.catches.has(miss.item)
+      and round.fate_of(miss, ended_at) == :missed
       and every change in round.plan.changes {
-        round.catches.has(change.item) or change.area <= miss.area
+        round.fate_of(change, ended_at) != :missed or change.area <= miss.area
       }
   }
 
   round.plan.changes
-    .filter(change => not round.catches.has(change.item))
+    .filter(change => round.fate_of(change, ended_at) == :missed)
     .max_by(change => change.area)
 }
 
 // The player is blamed for just those changes that were there to be caught as the night ended.
 pub proof fn blames_fairly(round: Round, ended_at: Time) {
-  claim sightings(round).count(sighting => sighting.delay is none)
-    == round.plan.changes.count(change => change.start < ended_at and not round.catches.has(change.item))
-  claim if biggest_miss(round) is some(miss) { miss.start < ended_at }
+  claim if sightings(round, ended_at) returns charted {
+    charted.count(sighting => sighting.delay is none) == round.plan.changes.count(
+      change => change.start < ended_at and not round.catches.has(change.item)
+    )
+  }
+
+  claim if biggest_miss(round, ended_at) is some(miss) { miss.start < ended_at }
 }

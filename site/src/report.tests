@@ -11,9 +11,9 @@ test "dawn compares the detection times by size and by floor" {
   tab = catch_four()
   expect tab.texts(css(".verdict"))
     == ["4 of 9 caught You watched until 11:40 pm, with no false alarms."]
-  expect tab.texts(chart("size", "li")) == ["Large 8.0 s 2/3", "Medium – 0/3", "Small 4.8 s 2/3"]
+  expect tab.texts(chart("size", "li")) == ["Large 8.0 s 2/2", "Medium – 0/1", "Small 4.8 s 2/2"]
   expect tab.texts(chart("floor", "li"))
-    == ["Attic 2.0 s 1/3", "Upstairs 6.8 s 2/3", "Downstairs 10.0 s 1/3"]
+    == ["Attic 2.0 s 1/1", "Upstairs 6.8 s 2/3", "Downstairs 10.0 s 1/1"]
 
   // The large ones took 10 and 6 of the night's 96 seconds.
   expect style_of(tab, chart("size", "li:first-child .bar")).contains("8.3%")
@@ -21,16 +21,18 @@ test "dawn compares the detection times by size and by floor" {
   expect style_of(tab, chart("size", ".dot[title='6.0 s']")).contains("6.3%")
   expect tab.count(chart("size", ".dot")) == 4 and tab.count(chart("size", ".bar")) == 2
 
-  // The curtains changed more, but they were caught.
-  expect tab.has_text(css(".biggest-miss"), "The round window crept to the left.")
+  // The curtains changed more, but they were caught. So did the round window, but it hadn't begun.
+  expect tab.has_text(css(".biggest-miss"), "The basin turned from green to yellow.")
 }
 
 test "a night with no catches has no averages" {
+  set_time_limit(120s)
   tab = start_night()
-  tab.click("cat")
+  tab.press_in("cat", "enter")
+  wait(37s)
   skip_to_dawn(tab)
   expect tab.texts(css(".verdict"))
-    == ["0 of 9 caught You watched until 10:00 pm, with 1 false alarm."]
+    == ["0 of 9 caught You watched until 1:05 am, with 1 false alarm."]
   expect tab.texts(chart("size", "li")) == ["Large – 0/3", "Medium – 0/3", "Small – 0/3"]
   expect tab.has_text(css(".biggest-miss"), "The curtains drew themselves shut.")
 }
@@ -62,10 +64,10 @@ test "the table lists every change, with the quickest catch first" {
     "The alarm clock turned from yellow to red. Small Bedroom 10:22 pm 7.5 s",
     "The stove went out. Large Kitchen 10:00 pm 10.0 s",
     "The basin turned from green to yellow. Medium Bathroom 11:07 pm Missed",
-    "The seascape gained a ship. Medium Parlor 11:52 pm Missed",
-    "The round window crept to the left. Medium Attic 12:15 am Missed",
-    "The cake shrank. Small Kitchen 12:37 am Missed",
-    "The cello lost its bow. Large Attic 1:00 am Missed",
+    "The seascape gained a ship. Medium Parlor 11:52 pm Not begun",
+    "The round window crept to the left. Medium Attic 12:15 am Not begun",
+    "The cake shrank. Small Kitchen 12:37 am Not begun",
+    "The cello lost its bow. Large Attic 1:00 am Not begun",
   ]
 
   clock = ["first", "last"].map(

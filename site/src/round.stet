@@ -11,6 +11,9 @@ const slip_time = 2000
 
 pub type Verdict = caught | already_caught | false_alarm | slip | too_late
 
+// What had become of a change when the night ended.
+pub type Fate = caught(delay: Time) | missed | not_begun
+
 pub data Guess { item: Size, time: Time }
 
 // `catches` has the time at which each furnishing was caught, by its number.
@@ -67,6 +70,11 @@ pub fn Round.guess(edit self, item: Size, time: Time) -> Verdict {
 
   claim every other, caught_at in was.catches { @catches.get(other) == caught_at }
 
+  // A change would be called missed if the night ended now, exactly when a guess now catches it.
+  claim if @plan.change_of(item) is some(change) and not was.is_over(time) {
+    (was.fate_of(change, time) == :missed) == (result == :caught)
+  }
+
   // The player is never penalized for a furnishing that really does look different.
   claim if @plan.drawing_at(item, time) != @plan.dusk[item] { result != :false_alarm }
   claim @false_alarms.size == was.false_alarms.size + (if result == :false_alarm { 1 } else { 0 })
@@ -93,4 +101,13 @@ pub fn Round.delay_for(self, change: Change) -> Time? {
   claim if @plan.changes.has(change) and result is some(delay) { delay > 0 }
 
   (try @catches.get(change.item)) - change.start
+}
+
+pub fn Round.fate_of(self, change: Change, ended_at: Time) -> Fate {
+  claim (result == :missed) == (change.start < ended_at and not @catches.has(change.item))
+  claim if @delay_for(change) is some(delay) { result == :caught(delay) }
+  claim if result is :caught(delay) { @delay_for(change) == delay }
+
+  if @delay_for(change) is some(delay) { return :caught(delay) }
+  if change.start < ended_at { :missed } else { :not_begun }
 }

@@ -21,6 +21,14 @@ test "a change that hasn't begun is a false alarm, and can still be caught later
   expect round.guess(1, 30_001) == :caught
 }
 
+test "a change is missed only if the night ends after the moment that it begins" {
+  var round = sample_round()
+  change = copy round.plan.changes[1]
+  expect round.fate_of(change, 30_000) == :not_begun and round.fate_of(change, 30_001) == :missed
+  expect round.guess(1, 30_001) == :caught
+  expect round.fate_of(change, 30_001) == :caught(1)
+}
+
 test "a double click is one false alarm" {
   var round = sample_round()
   expect round.guess(2, 5000) == :false_alarm

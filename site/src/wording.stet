@@ -2,7 +2,7 @@
 import ./change { Change }
 import ./furnishings { Furnishing }
 import ./night { Time, clock_text }
-import ./round { Round, Verdict }
+import ./round { Fate, Round, Verdict }
 
 pub fn story_of(change: Change) -> Text {
   "The {Furnishing.all[change.item].label} {change.story}."
@@ -19,7 +19,13 @@ pub fn verdict_on(furnishing: Furnishing, verdict: Verdict) -> Text {
 
 pub fn seconds_text(milliseconds: Int) -> Text { "{(F64(milliseconds) / 1000.0).to_fixed(1)} s" }
 
-pub fn delay_text(delay: Int?) -> Text { delay.map(seconds_text) else "Missed" }
+pub fn fate_text(fate: Fate) -> Text {
+  match fate {
+    :caught(delay) => seconds_text(delay)
+    :missed => "Missed"
+    :not_begun => "Not begun"
+  }
+}
 
 pub fn ending(round: Round, time: Time) -> Text {
   if round.has_woken_sleeper() { return "Your false alarms woke him at {clock_text(time)}." }

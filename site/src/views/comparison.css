@@ -19,7 +19,7 @@ li { height: 1.6rem }
 .bar { height: 100%; border-radius: inherit; background: #8078cf }
 .dot { position: absolute; top: 50%; width: 0.55rem; height: 0.55rem; border-radius: 50%; translate: -50% -50% }
 .dot { background: var(--caught); box-shadow: 0 0 0 1px var(--background) }
-.blank { color: var(--missed) }
+.all-missed { color: var(--missed) }
 
 .axis div { grid-column: 2; position: relative; height: 1lh }
 .axis div span { position: absolute; translate: -50% }

@@ -32,7 +32,7 @@ view Row(group: Group) {
       }
     </div>
     <strong>{group.average().map(seconds_text) else "–"}</strong>
-    <span class.blank={group.delays.is_empty()}>
+    <span class.all-missed={group.delays.is_empty() and group.missed > 0}>
       "{group.delays.size}/{group.delays.size + group.missed}"
     </span>
   </li>

@@ -21,7 +21,7 @@ pub view DawnPanel() {
     <h2 class="figure">"{game.round.catches.size} of {game.round.plan.changes.size} caught"</h2>
     <p class="muted">{wording.ending(game.round, game.time)}</p>
   </div>
-  if report.biggest_miss(game.round) is some(miss) {
+  if report.biggest_miss(game.round, game.time) is some(miss) {
     <div class="biggest-miss">
       <BeforeAndAfter change={miss}/>
       <p><small>"Your biggest miss"</small>{wording.story_of(miss)}</p>
@@ -75,7 +75,8 @@ task forget_the_link {
 
 view Comparisons() {
   var span = Span.tonight
-  live sightings = if @span == :lately { diary.sightings } else { report.sightings(game.round) }
+  live tonight = report.sightings(game.round, game.time)
+  live sightings = if @span == :lately { diary.sightings } else { @tonight }
 
   if diary.night_count < 2 {
     <Charts sightings={@sightings}/>

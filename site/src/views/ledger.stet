@@ -6,10 +6,21 @@ import ../change { Change }
 import ../furnishings { Furnishing }
 import ../game
 import ../night
+import ../round { Fate }
 import ../wording
 import ./dawn { BeforeAndAfter }
 
-pub data Entry { item: Size, story: Text, bulk: Bulk, room: Text, start: night.Time, delay: Int? }
+// `delay` is what the last column sorts by, and `fate` is what it shows.
+pub data Entry {
+  item: Size,
+  story: Text,
+  bulk: Bulk,
+  room: Text,
+  start: night.Time,
+  delay: Int?,
+  fate: Fate,
+}
+
 pub Entry is fields.Fields
 
 fn entry_for(change: Change) -> Entry {
@@ -21,6 +32,7 @@ fn entry_for(change: Change) -> Entry {
     room: furnishing.room.label,
     start: change.start,
     delay: game.round.delay_for(change),
+    fate: game.round.fate_of(change, game.time),
   }
 }
 
@@ -55,7 +67,12 @@ view Cell(entry: Entry, field: Str) {
     "bulk" => "{entry.bulk.label}"
     "room" => "{entry.room}"
     "start" => "{night.clock_text(entry.start)}"
-    "delay" => <strong class.missed={entry.delay is none}>{wording.delay_text(entry.delay)}</strong>
+    "delay" => <strong
+      class.missed={entry.fate == :missed}
+      class.not-begun={entry.fate == :not_begun}
+    >
+      {wording.fate_text(entry.fate)}
+    </strong>
     else => "{entry.story}"
   }
 }

@@ -17,6 +17,9 @@ test "at dawn, nothing that's drawn in front of the furnishings touches a change
   set_time_limit(120s)
   number = each(81, 130)
   tab = start_night(number)
+
+  // By then two changes are missed, so the tags have both kinds of words to fit.
+  wait(5s)
   skip_to_dawn(tab)
   in_front = tab.bounding_boxes(css(".piece ~ :not(.piece), .house > * ~ *, .house ~ *"))
   expect tab.count(css(".piece ~ .mark .tag")) == 9 and in_front.size >= 9
