@@ -19,12 +19,12 @@ pub fn open_night(number: Int = 1) -> BrowserTab {
   tab
 }
 
-pub fn open_on_phone() -> BrowserTab {
+pub fn open_on_phone(number: Int = 1) -> BrowserTab {
   tab = open_blank_tab()
   tab.add_touch_screen()
   tab.resize(375, 620)
   tab.set_frame_rate(5)
-  tab.visit("/?night=1")
+  tab.visit("/?night={number}")
   tab
 }
 
