@@ -1,6 +1,12 @@
 // Presses where a furnishing stood at dusk, once it has moved, shrunk or lost a part.
 import test_tabs { BrowserTab, css, wait }
+import ../change { Change }
+import ../deal { deal }
+import ../furnishings { Furnishing }
+import ../geometry { Bounds, Point, to_units }
+import ../plan { Plan }
 import ../playing { open_night, open_on_phone, piece, skip_to_dawn }
+import ../snore { breath_at }
 
 with test_tabs
 
@@ -70,4 +76,61 @@ test "the vase is caught where its flowers were, and nothing gives that place aw
   skip_to_dawn(tab)
   expect tab.texts(css(".ledger tbody tr"))[0]
     == "The vase lost its flowers. Small Parlor 11:52 pm 57.5 s"
+}
+
+// Eight changes have finished by this time, and the house is at its fullest.
+const late = 81_800
+
+// Presses a point of the house at rest, wherever a foghorn's snore has taken it by then.
+fn press_in_snore(tab: BrowserTab, pointer: Pointer, point: Point) {
+  (x, y) = breath_at(late, :foghorn).bend(to_units(point.x), to_units(point.y))
+  press(tab, pointer, x, y)
+}
+
+// A box's corners and the middles of its sides, moved this many ticks outward.
+fn rim(box: Bounds, outward: Int) -> List<Point> {
+  across = [box.left - outward, box.center().x, box.right + outward]
+  down = [box.top - outward, box.center().y, box.bottom + outward]
+  across.flat_map(x => down.map(y => Point { x, y })).filter(point => point != box.center())
+}
+
+fn is_bare_wall(plan: Plan, point: Point) -> Bool {
+  boxes = plan.dusk.map(drawing => drawing.bounds())
+    + plan.changes.map(change => change.drawing_at(late).bounds())
+  boxes.all(box => point.bounds().is_clear_of(box, 50))
+}
+
+fn label_of(change: Change) -> Text { Furnishing.all[change.item].label }
+
+// Between them, these nights have things that creep, shrink, grow and lose parts.
+test "in a snore, all of a change's old place catches it once, and the wall round it is no guess" {
+  set_time_limit(180s)
+  (number, pointer) = each((24, Pointer.mouse), (130, :mouse), (6, :finger), (81, :finger))
+  plan = deal(number)
+  moved = plan.changes.filter(change => change.before.bounds() != change.after.bounds())
+  tab = play_until(Duration.from_ms(late), number, pointer, snorer: "Foghorn")
+
+  // Guessing at this one between presses shows which of them do nothing.
+  other = label_of(plan.changes.filter(change => not moved.has(change))[0])
+  for earlier, change in moved {
+    place = change.before.bounds()
+    for i, point in rim(place, -40) {
+      tab.press_in(other, "enter")
+      press_in_snore(tab, pointer, point)
+      verdict = if i == 0 { "You caught" } else { "You've already caught" }
+      expect news(tab).starts_with("{verdict} the {label_of(change)}")
+    }
+
+    // A phone's browser may move a tap on the wall to something nearby.
+    if pointer == :mouse {
+      tab.press_in(other, "enter")
+      for point in rim(place, 60) {
+        if is_bare_wall(plan, point) { press_in_snore(tab, pointer, point) }
+      }
+
+      expect news(tab) == "You've already caught the {other}."
+    }
+
+    expect tab.texts(css(".panel h3")) == ["{earlier + 2} of 9 caught", "0 of 5 false alarms"]
+  }
 }
