@@ -12,7 +12,7 @@ It's written in Stet, whose pages are experimental. It has only been tried in Ch
 ## Playing
 
 - **At dusk,** study the house for as long as you like, choose how hard he snores, and put the lights out.
-- **At night,** which lasts 96 seconds, click whatever seems different, or go back from the Pause button with Shift+Tab and press Enter. A click counts for the furnishing that you pressed, even if a snore carries it off before you let go. On a touch screen you can pinch or use the buttons to zoom in. Clicking a furnishing that hasn't begun to change is a false alarm, and five of those wake him and end the night. A pause hides the furnishings, and lets you skip to dawn.
+- **At night,** which lasts 96 seconds, click whatever seems different, or go back from the Pause button with Shift+Tab and press Enter. A click counts for the furnishing that you pressed, even if a snore carries it off before you let go. The box that a furnishing filled at dusk counts for it too, and rides on the snore, though nothing shows that it's there. Other bare wall is no guess. On a touch screen you can pinch or use the buttons to zoom in. Clicking a furnishing that hasn't begun to change is a false alarm, and five of those wake him and end the night. A pause hides the furnishings, and lets you skip to dawn.
 - **At dawn,** the night replays in one second with the house at rest, and a slider shows any moment of it. Each change has a frame, and a tag with your time. Charts compare your times by size and by floor, for tonight or for your last ten nights, which the browser keeps. A table shows every change.
 - **If the night ends early,** a change that no guess could yet have caught is "Not begun". It isn't a miss, and it's in no chart. The headline still counts out of nine, and the replay shows the whole night. A night in which nothing began is still one of your last ten, and nights that were saved with nine changes keep them all.
 
@@ -23,7 +23,6 @@ Each night has a number, and an address such as `/?night=12` always gives the sa
 The brief doesn't settle these. Each says what the game does today, and what it could do.
 
 2. **Should a double tap at night be a guess?** On a touch screen it zooms in, but on a furnishing it's a guess as well, and may cost a false alarm. Telling the two apart would delay every tap by about a third of a second.
-3. **Should a click on the place where something was count?** Only the furnishing as it is now can be clicked, so a click where the hat's rabbit used to be does nothing. It could be a catch, if the pointer's shape didn't give the place away.
 4. **Should a click count before there's anything to see?** It's a catch from the moment that a change begins, so a lucky guess can score a fraction of a second. Such a guess could count for nothing.
 5. **Is "size" the furnishing's or the change's?** It's the furnishing's at full size, so a cello that loses its thin bow is "Large". The charts could go by how much changed, as the "biggest miss" does.
 6. **Should a reload keep the night?** It loses the night that's being played, or its dawn. From a link, the same night starts afresh, and goes into your last ten nights each time that it's finished.
@@ -55,12 +54,13 @@ Only tested:
 - The page shows the same catches and false alarms after a pause, a hidden tab or a press of Mute.
 - A wrong guess costs a false alarm. A double click or a held key costs just one.
 - A press counts for the furnishing that it began on, by mouse or by finger, and a drag doesn't count.
+- A press in a change's old place is a guess at it, and the wall just outside is no guess. That's tried in a snore on four nights, by mouse or by finger. The place gets no highlight or focus ring. That the pointer keeps its shape there has only been checked by hand.
 
 ### Changes never overlap or hide one another
 
 Proved (plan.stet, tags.stet):
 
-- With the house at rest, a changing furnishing stays all night in a box that no other furnishing enters, and two changes' boxes are at least 4 units apart.
+- With the house at rest, a changing furnishing stays all night in a box that no other furnishing enters, and two changes' boxes are at least 4 units apart. No other furnishing enters its old place either.
 - The box that's chosen for a tag at dawn is beside its own change, and covers no change's box and no other tag. It may cover a furnishing that doesn't change.
 
 Only tested:
@@ -70,7 +70,7 @@ Only tested:
 - The notice that a link was copied keeps off the furnishings on four sizes of screen, and goes when you leave the dawn.
 - Every change finds room for its tag. One that was hemmed in would have just its frame.
 
-Nothing checks the keyboard's focus ring, which can lie 1.5 units over a neighbor.
+Where a snore dips a furnishing into another's old place, a press on that sliver counts for the one in front. Nothing checks the keyboard's focus ring, which can lie 1.5 units over a neighbor.
 
 ### A change's beginning and end are plainly different
 

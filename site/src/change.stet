@@ -32,6 +32,7 @@ pub type Change {
   claim @area == changed_area(@before, @after, @wall) and @area >= plain_area
   claim @before != @after
   claim @before.pairs_with(@after) and @before.fits(@reach) and @after.fits(@reach)
+  claim @reach == @before.bounds().joined(@after.bounds())
   claim @reach.left <= @reach.right and @reach.top <= @reach.bottom
 
 pub fn Change.accept(proposal: Proposal) -> Change? {

@@ -94,6 +94,13 @@ pub proof fn nothing_hides_a_change(
   }
 }
 
+// The box that a changing furnishing filled at dusk stays its own, so a press there means only it.
+pub proof fn nothing_takes_an_old_place(plan: Plan, change: Change, other: Size) {
+  require plan.changes.has(change) and other < plan.dusk.size and other != change.item
+  claim plan.dusk.get(change.item) == change.before
+  claim change.before.bounds().is_clear_of(space_of(plan, other))
+}
+
 spec fn space_of(plan: Plan, item: Size) -> Bounds {
   require item < plan.dusk.size
 

@@ -1,5 +1,6 @@
 // Turns clicks and taps into guesses. A snore can carry a furnishing out from under the pointer
 // before it's let go, so a click goes by what was pressed.
+import browser
 import ./furnishings { Furnishing }
 import ./game
 
@@ -11,7 +12,15 @@ data Press { furnishing: Furnishing, x: F64, y: F64 }
 var held: Press? = none
 
 pub fn press(furnishing: Furnishing, event: PointerEvent) {
-  @held = Press { furnishing, x: event.client_x, y: event.client_y }
+  (x, y) = (event.client_x, event.client_y)
+  @held = Press { furnishing: furnishing_at(x, y) else furnishing, x, y }
+}
+
+// A phone's browser may hand a touch to a furnishing nearby, even when it's in another's old place.
+// So this looks at what's really there.
+fn furnishing_at(x: F64, y: F64) -> Furnishing? {
+  element = try document.element_from_point(x, y)?.closest("[data-furnishing]")
+  Furnishing.from_name(try element.get_attribute("data-furnishing"))
 }
 
 pub fn press_scenery() { @held = none }

@@ -2,7 +2,7 @@
 
 .piece { outline: none }
 .piece[role=button] { cursor: pointer }
-.target { fill: transparent }
+.target, .old-place { fill: transparent }
 .piece:focus-visible .target { stroke: white; stroke-width: 3 }
 
 @media (hover: hover) {

@@ -1,5 +1,6 @@
 // The cutaway cottage, with everything in it.
 import ../art/cottage
+import ../change { Change }
 import ../furnishings { Furnishing }
 import ../game
 import ../night { Time }
@@ -24,6 +25,8 @@ pub view House(time: Time, shows_marks: Bool) {
         <Scenery time={time} slow_time={@slow_time}/>
         if shows_marks { <Frames/> }
       </g>
+
+      if game.phase == :night { <OldPlaces time={@slow_time}/> }
 
       // A pause empties the house, so that it can't be used for a long, still look.
       if game.phase != :paused {
@@ -60,6 +63,7 @@ view Piece(furnishing: Furnishing, time: Time) {
     role={if @is_in_play { "button" } else { "img" }}
     tabindex={if @is_in_play { 0 }}
     aria-label={furnishing.label}
+    data-furnishing={furnishing.name}
     transform={game.breath.near(@bounds.center()).text()}
     on.pointerdown={pointer.press(furnishing, event)}
     on.click={pointer.click(furnishing, event)}
@@ -69,6 +73,32 @@ view Piece(furnishing: Furnishing, time: Time) {
     <Frame class="target" bounds={@bounds} margin={0.0}/>
     <Shapes shapes={@drawing.shapes}/>
   </g>
+}
+
+// These go behind all of the furnishings, so that a press on one of those counts for it. Any that
+// hasn't begun to change is still in its old place, and needs none.
+view OldPlaces(time: Time) {
+  for change in game.round.plan.changes key change.item {
+    if change.start < time { <OldPlace change={change}/> }
+  }
+}
+
+// It isn't part of its Piece, whose pointer, highlight and focus ring would give it away.
+view OldPlace(change: Change) {
+  live furnishing = Furnishing.all[change.item]
+  live bounds = change.before.bounds()
+
+  <Frame
+    class="old-place"
+    role="presentation"
+    data-furnishing={@furnishing.name}
+    bounds={@bounds}
+    margin={0.0}
+    radius={0.0}
+    transform={game.breath.near(@bounds.center()).text()}
+    on.pointerdown={pointer.press(@furnishing, event)}
+    on.click={pointer.click(@furnishing, event)}
+  />
 }
 
 // These go behind all of the furnishings, where they can't hide a change.

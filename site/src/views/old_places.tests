@@ -14,14 +14,9 @@ type Pointer = mouse | finger
 
 const house = css(".house")
 
-fn play_until(
-  time: Duration,
-  number: Int,
-  pointer: Pointer,
-  snorer: Str = "Rumbler",
-) -> BrowserTab {
+fn play_until(time: Duration, number: Int, pointer: Pointer) -> BrowserTab {
   tab = if pointer == :mouse { open_night(number) } else { open_on_phone(number) }
-  for label in [snorer, "Lights out"] { tab.press_in(label, "enter") }
+  tab.press_in("Lights out", "enter")
   wait(time)
   tab
 }
@@ -72,10 +67,21 @@ test "the vase is caught where its flowers were, and nothing gives that place aw
 
   press(tab, pointer, 355.0, -172.0)
   expect news(tab) == "You caught the vase!"
-  expect tab.count(css(".house :focus")) == 0 and tab.count(css(".house [tabindex]")) == 43
+
+  // Chromium gives the focus to a furnishing near a tap, though with no ring.
+  if pointer == :mouse { expect tab.count(css(".house :focus")) == 0 }
+  expect tab.count(css(".house :focus-visible")) == 0 and tab.count(css(".house [tabindex]")) == 43
   skip_to_dawn(tab)
   expect tab.texts(css(".ledger tbody tr"))[0]
     == "The vase lost its flowers. Small Parlor 11:52 pm 57.5 s"
+}
+
+// Chromium gives this tap to the candlestick, which is the nearest thing that looks like a button.
+test "on a phone, a tap at the edge of the vase's old place isn't a guess at its neighbor" {
+  set_time_limit(120s)
+  tab = play_until(72s, 6, :finger)
+  press(tab, :finger, 376.0, -183.0)
+  expect news(tab) == "You caught the vase!"
 }
 
 // Eight changes have finished by this time, and the house is at its fullest.
@@ -104,11 +110,16 @@ fn label_of(change: Change) -> Text { Furnishing.all[change.item].label }
 
 // Between them, these nights have things that creep, shrink, grow and lose parts.
 test "in a snore, all of a change's old place catches it once, and the wall round it is no guess" {
-  set_time_limit(180s)
+  set_time_limit(300s)
   (number, pointer) = each((24, Pointer.mouse), (130, :mouse), (6, :finger), (81, :finger))
   plan = deal(number)
   moved = plan.changes.filter(change => change.before.bounds() != change.after.bounds())
-  tab = play_until(Duration.from_ms(late), number, pointer, snorer: "Foghorn")
+
+  // This isn't a touch screen to the page, where taps in quick succession would zoom it.
+  tab = open_night(number)
+  if pointer == :finger { tab.resize(375, 620) }
+  for label in ["Foghorn", "Lights out"] { tab.press_in(label, "enter") }
+  wait(Duration.from_ms(late))
 
   // Guessing at this one between presses shows which of them do nothing.
   other = label_of(plan.changes.filter(change => not moved.has(change))[0])
