@@ -18,14 +18,15 @@ It's written in Stet, whose pages are experimental. It has only been tried in Ch
 
 Each night has a number, and an address such as `/?night=12` always gives the same one. If your device asks for less motion, the page starts with the gentlest snorer, and the replay waits to be asked for.
 
-## Questions for the owner
+## Rules that the owner has settled
 
-The brief doesn't settle these. Each says what the game does today, and what it could do.
-
-2. **Should a double tap at night be a guess?** On a touch screen it zooms in, but on a furnishing it's a guess as well, and may cost a false alarm. Telling the two apart would delay every tap by about a third of a second.
-4. **Should a click count before there's anything to see?** It's a catch from the moment that a change begins, so a lucky guess can score a fraction of a second. Such a guess could count for nothing.
-5. **Is "size" the furnishing's or the change's?** It's the furnishing's at full size, so a cello that loses its thin bow is "Large". The charts could go by how much changed, as the "biggest miss" does.
-6. **Should a reload keep the night?** It loses the night that's being played, or its dawn. From a link, the same night starts afresh, and goes into your last ten nights each time that it's finished.
+- You're only ever said to have missed a change that you could have caught.
+- Each change is claimed once at most, wherever you click it, and a click on a changed furnishing's old place is never a false alarm.
+- A link always gives the same night.
+- A double tap on a furnishing is a guess, and may cost a false alarm. On a touch screen, the dusk panel says so, and that a pinch or the buttons will zoom.
+- A catch counts from the moment that a change begins, even if there's nothing to see yet.
+- "Size" is the furnishing's at full size, and not the change's. So a cello that loses its thin bow is "Large".
+- A reload loses the night that's being played, or its dawn. From a link, the same night starts afresh, and goes into your last ten nights each time that it's finished.
 
 ## How the brief was read
 

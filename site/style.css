@@ -49,8 +49,9 @@ h3 { font: 600 1rem var(--font-sans) }
 .link { overflow-wrap: anywhere }
 .extras { justify-content: space-evenly }
 .choice { --gap: 0.5rem }
-.grand { position: sticky; bottom: 0.75rem; height: 3.25rem; font-size: 1.1rem; font-weight: 600 }
-.grand { box-shadow: 0 0 0.5rem 1rem var(--background) }
+.floating { position: sticky; bottom: 0.75rem; background: var(--background); box-shadow: 0 0 0.5rem 1rem var(--background) }
+.grand { height: 3.25rem; font-size: 1.1rem; font-weight: 600 }
+.touch-hint { font-size: 0.875rem; line-height: 1.3; text-align: center; text-wrap: balance }
 .segmented { display: flex; width: 100% }
 .segmented button { flex: 1 }
 

@@ -11,6 +11,8 @@ data Press { furnishing: Furnishing, x: F64, y: F64 }
 
 var held: Press? = none
 
+pub fn has_touch_screen() -> Bool { Window.matches_media("(pointer: coarse)") }
+
 pub fn press(furnishing: Furnishing, event: PointerEvent) {
   (x, y) = (event.client_x, event.client_y)
   @held = Press { furnishing: furnishing_at(x, y) else furnishing, x, y }

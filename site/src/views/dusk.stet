@@ -1,10 +1,13 @@
 // The panel before the night begins.
 import icons { Icon }
 import ../game
+import ../pointer
 import ../round { patience }
 import ../snore { Snorer }
 
 pub view DuskPanel() {
+  var is_touched = pointer.has_touch_screen()
+
   <p class="lead">"While he snores, the furniture gets up to things. Very, very slowly."</p>
   <ol class="steps">
     <li>
@@ -26,7 +29,12 @@ pub view DuskPanel() {
       }
     </div>
   </div>
-  <button class="primary grand" autofocus on.click={game.fall_asleep()}>
-    <Icon name={icons.moon_star}/>"Lights out"
-  </button>
+  <div class="stack choice floating">
+    if @is_touched {
+      <p class="touch-hint">"A double tap on a furnishing is a guess. To zoom, pinch or use the buttons."</p>
+    }
+    <button class="primary grand" autofocus on.click={game.fall_asleep()}>
+      <Icon name={icons.moon_star}/>"Lights out"
+    </button>
+  </div>
 }

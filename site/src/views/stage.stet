@@ -1,6 +1,7 @@
 // The house, and under it at dawn, the slider.
 import extra/zoomable { Zoomable }
 import ../game
+import ../pointer
 import ../replay
 import ./house { House }
 import ./slider { Slider }
@@ -9,7 +10,7 @@ pub view Stage() {
   var wants_marks = true
 
   // On a phone, the small furnishings are narrower than a finger.
-  var is_touched = Window.matches_media("(pointer: coarse)")
+  var is_touched = pointer.has_touch_screen()
 
   live is_dawn = game.phase == :dawn
   live time = if @is_dawn { replay.time } else { game.time }

@@ -32,6 +32,32 @@ test "a finger can zoom in and catch a change, and dragging the house isn't a gu
   expect tab.texts(css(".panel h3")) == ["1 of 9 caught", "0 of 5 false alarms"]
 }
 
+test "at dusk, only a touch screen is told how to zoom without guessing" {
+  set_time_limit(120s)
+  hint = css(".touch-hint")
+  expect open_night().count(hint) == 0
+
+  tab = open_on_phone()
+  expect tab.texts(hint)
+    == ["A double tap on a furnishing is a guess. To zoom, pinch or use the buttons."]
+
+  // It's on the first screen, above the button, and keeps off the house.
+  (width, height) = each((375, 620), (844, 390), (320, 480))
+  tab.resize(width, height)
+  (box, button) = (tab.bounding_box(hint), tab.bounding_box("Lights out"))
+  expect 0.0 <= box.y and box.y + box.height <= button.y <= F64(height)
+  expect not box.overlaps(tab.bounding_box(css(".stage")))
+}
+
+test "a double tap on a furnishing is one guess" {
+  set_time_limit(120s)
+  tab = open_on_phone()
+  tab.tap("Lights out")
+  wait(1s)
+  for _ in 0..2 { tab.tap(piece("wardrobe")) }
+  expect tab.texts(css(".panel h3")) == ["0 of 9 caught", "1 of 5 false alarms"]
+}
+
 test "random play doesn't break the page" {
   set_time_limit(120s)
   open_night().run_random_steps(30)
