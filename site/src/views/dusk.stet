@@ -31,7 +31,9 @@ pub view DuskPanel() {
   </div>
   <div class="stack choice floating">
     if @is_touched {
-      <p class="touch-hint">"A double tap on a furnishing is a guess. To zoom, pinch or use the buttons."</p>
+      <p class="touch-hint">
+        "A double tap on a furnishing is a guess. To zoom, pinch or use the buttons."
+      </p>
     }
     <button class="primary grand" autofocus on.click={game.fall_asleep()}>
       <Icon name={icons.moon_star}/>"Lights out"
