@@ -92,7 +92,7 @@ The thresholds are a judgment, and haven't been tried on players.
 
 ### A link always gives the same night
 
-People send links to each other, so no night's house or list may change. It's proved (app.stet) that a night always begins as the one that its number deals. It's tested (links.tests) that nights 1 to 200 are still dealt as fingerprints.txt records them, down to each corner, color, story and starting time. Reading the number from the address is only tested, on a few nights.
+People send links to each other, so no night's house or list may change. It's proved (app.stet, tonight.stet) that a night always begins as the one that its number deals. It's tested (links.tests) that nights 1 to 200 are still dealt as fingerprints.txt records them, down to each corner, color, story and starting time. Reading the number from the address is only tested, on a few nights.
 
 ### Saved nights change only when a night ends
 

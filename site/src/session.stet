@@ -27,11 +27,13 @@ pub spec fn Session.can_follow(self, was: Session) -> Bool {
   if was.phase == :dawn { return identical(self, was) or @phase == :dusk }
 
   // Until then, it's the same night with the same list, and nothing that's happened is undone.
+  // Nothing more happens unless the night is running.
   @number == was.number
     and identical(@round.plan, was.round.plan)
     and @time >= was.time
     and @round.false_alarms.size >= was.round.false_alarms.size
     and (@phase != :dusk or was.phase == :dusk)
+    and (was.phase == :night or (@time == was.time and identical(@round, was.round)))
     and every item, time in was.round.catches { @round.catches.get(item) == time }
 }
 

@@ -17,6 +17,9 @@ pub fn any_number() -> Int { 1 + Random.below(night_count) }
 
 pub fn advance(take next: Session) {
   proved require next.can_follow(@held)
+  proved require if @held.phase == :dawn and next.phase == :dusk {
+    identical(next.round.plan, deal(next.number))
+  }
 
   @held = next
 }
