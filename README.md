@@ -18,6 +18,34 @@ It's written in Stet, whose pages are experimental. It has only been tried in Ch
 
 Each night has a number, and an address such as `/?night=12` always gives the same one. If your device asks for less motion, the page starts with the gentlest snorer, and the replay waits to be asked for.
 
+### The score
+
+A catch earns 100, less one for each whole second of its time as the table shows it, so 9.96 s shows as 10.0 s and earns 90. Each false alarm costs 25. A night whose sum is negative scores 0, but the debt still counts against later catches.
+
+### Staying a week
+
+At dusk, "Stay a week" makes the night on show Monday, and gives you three candles. Each later night has the next number. After 9999, or any number outside 1 to 9999, comes 1.
+
+| Day | Snorer | Catches needed | False alarms that wake him |
+|-|-|-|-|
+| Monday | Whiffler | 3 | 5 |
+| Tuesday | Whiffler | 4 | 5 |
+| Wednesday | Rumbler | 4 | 4 |
+| Thursday | Rumbler | 5 | 4 |
+| Friday | Foghorn | 5 | 3 |
+| Saturday | Foghorn | 6 | 3 |
+| Sunday | Foghorn | 7 | 2 |
+
+If your device asks for less motion, he's a Whiffler all week.
+
+- **You pass** if the night ends with enough catches and you haven't woken him. That adds its score to your total, and moves on a day. Failing adds nothing, snuffs a candle, and repeats the day. Either way, the night joins your last ten.
+- **Passing Sunday wins,** and adds 200 for each candle left. Losing the last candle loses. A summary lists every night. Your best total, won or lost, shows there and beside "Stay a week". A tie isn't a new best.
+- **The browser keeps your week,** and a reload or the plain address resumes it at dusk. A damaged one is dropped. If nothing can be saved, a week lasts until the page closes.
+- **Leaving** between "Lights out" and dawn fails that night as "Left", with no catches or score, and it stays out of your last ten. Reloading, closing and taking up the week in another tab are all leaving.
+- **A tab that has fallen behind** never alters the week. It catches up, or says so and offers "Back to the week".
+- **"Give up the week",** at dusk, asks first, and sets no best.
+- **A link always gives a single night,** which offers "Back to the week" while one is under way.
+
 ## Rules that the owner has settled
 
 - You're only ever said to have missed a change that you could have caught.
@@ -26,7 +54,12 @@ Each night has a number, and an address such as `/?night=12` always gives the sa
 - A double tap on a furnishing is a guess, and may cost a false alarm. On a touch screen, the dusk panel says so, and that a pinch or the buttons will zoom.
 - A catch counts from the moment that a change begins, even if there's nothing to see yet.
 - "Size" is the furnishing's at full size, and not the change's. So a cello that loses its thin bow is "Large".
-- A reload loses the night that's being played, or its dawn. From a link, the same night starts afresh, and goes into your last ten nights each time that it's finished.
+- A reload loses the single night that's being played, or any night's dawn. From a link, the same night starts afresh, and goes into your last ten nights each time that it's finished.
+- Each night of a week counts exactly once. After "Lights out", nothing lets you play it again for that week, score it twice, or escape its result and carry on.
+- A week's total is always its passed nights' scores, plus a winner's bonus.
+- Playing a single night never changes your week. A link can spoil a coming night.
+- An empty night takes one of the last ten places, a neighbor's sliver counts for the neighbor, and "Began at" is given for a change that hadn't begun.
+- At 390 by 760, Pause, the choice of snorer, "Stay a week", the goal and the score show without scrolling.
 
 ## How the brief was read
 
