@@ -44,6 +44,13 @@ h3 { font: 600 1rem var(--font-sans) }
 .eyebrow { color: var(--caught); font-size: 0.8rem; letter-spacing: 0.12em; line-height: 2.25rem; text-transform: uppercase }
 .lead { font: italic 1.3rem / 1.35 var(--font-heading) }
 .figure { font-family: var(--font-heading); font-size: 2.6rem; font-variant-numeric: lining-nums tabular-nums; line-height: 1.1 }
+.verdict .figure { font-size: 2.1rem }
+.headline { display: flex; align-items: start; justify-content: space-between; gap: 0.75rem }
+.figures { display: flex; justify-content: space-between; gap: 0.75rem; margin: 0 }
+.figures dt { color: var(--muted-foreground); font-size: 0.75rem; line-height: 1.2 }
+.figures dd { margin: 0; font: 700 1.15rem / 1.4 var(--font-heading); font-variant-numeric: lining-nums tabular-nums }
+.figures > :last-child { text-align: right }
+.score dd { color: var(--caught); font-size: 1.6rem; line-height: 1.1 }
 .choice > button { width: 100% }
 [role=tabpanel] { padding-top: 0.9rem }
 .link { overflow-wrap: anywhere }

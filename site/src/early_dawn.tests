@@ -8,7 +8,7 @@ import ./wording { story_of }
 with test_tabs
 
 const tags = css(".mark text")
-const table_times = css(".ledger tbody tr > :last-child")
+const table_times = css(".ledger tbody tr > :nth-last-child(2)")
 
 fn chart(tab: BrowserTab, by: Str) -> List<Text> { tab.texts(css("figure[aria-label$='{by}'] li")) }
 

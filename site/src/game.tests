@@ -31,15 +31,15 @@ test "night 2027's figures are those that were worked out by hand" {
   expect tab.texts(css(".mark text"))
     == ["5.0 s", "3.5 s", "3.0 s", "6.5 s", "11.0 s", "1.5 s", "13.0 s", "Missed", "Missed"]
   expect tab.texts(css(".ledger tbody tr")) == [
-    "The pan rack turned from purple to yellow. Medium Kitchen 11:52 pm 1.5 s",
-    "The lantern went out. Small Attic 10:45 pm 3.0 s",
-    "The bathtub lost its bubbles. Large Bathroom 10:22 pm 3.5 s",
-    "The armchair lost its arms. Large Parlor 10:00 pm 5.0 s",
-    "The portrait lost its beard. Medium Bedroom 11:07 pm 6.5 s",
-    "The vase grew. Small Parlor 11:30 pm 11.0 s",
-    "The telescope grew. Large Attic 12:15 am 13.0 s",
-    "The gramophone turned from blue to red. Medium Attic 12:37 am Missed",
-    "The slippers crept to the right. Small Bedroom 1:00 am Missed",
+    "The pan rack turned from purple to yellow. Medium Kitchen 11:52 pm 1.5 s 99",
+    "The lantern went out. Small Attic 10:45 pm 3.0 s 97",
+    "The bathtub lost its bubbles. Large Bathroom 10:22 pm 3.5 s 97",
+    "The armchair lost its arms. Large Parlor 10:00 pm 5.0 s 95",
+    "The portrait lost its beard. Medium Bedroom 11:07 pm 6.5 s 94",
+    "The vase grew. Small Parlor 11:30 pm 11.0 s 89",
+    "The telescope grew. Large Attic 12:15 am 13.0 s 87",
+    "The gramophone turned from blue to red. Medium Attic 12:37 am Missed 0",
+    "The slippers crept to the right. Small Bedroom 1:00 am Missed 0",
   ]
 }
 

@@ -36,6 +36,9 @@ pub fn start_night(number: Int = 1) -> BrowserTab {
 
 pub fn piece(label: Str, inside: Str = "") -> Text { css(".piece[aria-label='{label}'] {inside}") }
 
+// What the panel gives as the "score", say.
+pub fn figure(tab: BrowserTab, name: Str) -> Text { tab.texts(css("dd#{name}")).join(" and ") }
+
 pub fn number_in(tab: BrowserTab, target: Str, attribute: Str) -> F64 {
   tab.attribute(target, attribute)?.to_float() else panic("the attribute isn't a number")
 }

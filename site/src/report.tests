@@ -59,15 +59,15 @@ test "the table lists every change, with the quickest catch first" {
   set_time_limit(120s)
   tab = catch_four()
   expect tab.texts(css(".ledger tbody tr")) == [
-    "The top hat shrank. Small Attic 11:30 pm 2.0 s",
-    "The curtains drew themselves shut. Large Bedroom 10:45 pm 6.0 s",
-    "The alarm clock turned from yellow to red. Small Bedroom 10:22 pm 7.5 s",
-    "The stove went out. Large Kitchen 10:00 pm 10.0 s",
-    "The basin turned from green to yellow. Medium Bathroom 11:07 pm Missed",
-    "The seascape gained a ship. Medium Parlor 11:52 pm Not begun",
-    "The round window crept to the left. Medium Attic 12:15 am Not begun",
-    "The cake shrank. Small Kitchen 12:37 am Not begun",
-    "The cello lost its bow. Large Attic 1:00 am Not begun",
+    "The top hat shrank. Small Attic 11:30 pm 2.0 s 98",
+    "The curtains drew themselves shut. Large Bedroom 10:45 pm 6.0 s 94",
+    "The alarm clock turned from yellow to red. Small Bedroom 10:22 pm 7.5 s 93",
+    "The stove went out. Large Kitchen 10:00 pm 10.0 s 90",
+    "The basin turned from green to yellow. Medium Bathroom 11:07 pm Missed 0",
+    "The seascape gained a ship. Medium Parlor 11:52 pm Not begun 0",
+    "The round window crept to the left. Medium Attic 12:15 am Not begun 0",
+    "The cake shrank. Small Kitchen 12:37 am Not begun 0",
+    "The cello lost its bow. Large Attic 1:00 am Not begun 0",
   ]
 
   clock = ["first", "last"].map(

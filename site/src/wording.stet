@@ -3,6 +3,7 @@ import ./change { Change }
 import ./furnishings { Furnishing }
 import ./night { Time, clock_text }
 import ./round { Fate, Round, Verdict }
+import ./score { tenths_of }
 
 pub fn story_of(change: Change) -> Text {
   "The {Furnishing.all[change.item].label} {change.story}."
@@ -17,7 +18,10 @@ pub fn verdict_on(furnishing: Furnishing, verdict: Verdict) -> Text {
   }
 }
 
-pub fn seconds_text(milliseconds: Int) -> Text { "{(F64(milliseconds) / 1000.0).to_fixed(1)} s" }
+pub fn seconds_text(milliseconds: Int) -> Text {
+  tenths = tenths_of(milliseconds)
+  "{tenths / 10}.{tenths % 10} s"
+}
 
 pub fn fate_text(fate: Fate) -> Text {
   match fate {

@@ -9,6 +9,7 @@ import ../game
 import ../report
 import ../wording
 import ./comparison { Comparison }
+import ./figures { Score }
 import ./paper { Thumbnail }
 
 type Span = tonight | lately
@@ -17,9 +18,12 @@ type Span = tonight | lately
 var uncopied_link: Text? = none
 
 pub view DawnPanel() {
-  <div class="verdict" role="status">
-    <h2 class="figure">"{game.round.catches.size} of {game.round.plan.changes.size} caught"</h2>
-    <p class="muted">{wording.ending(game.round, game.time)}</p>
+  <div class="headline" role="status">
+    <div class="verdict">
+      <h2 class="figure">"{game.round.catches.size} of {game.round.plan.changes.size} caught"</h2>
+      <p class="muted">{wording.ending(game.round, game.time)}</p>
+    </div>
+    <Score/>
   </div>
   if report.biggest_miss(game.round, game.time) is some(miss) {
     <div class="biggest-miss">

@@ -7,10 +7,11 @@ import ../furnishings { Furnishing }
 import ../game
 import ../night
 import ../round { Fate }
+import ../score
 import ../wording
 import ./dawn { BeforeAndAfter }
 
-// `delay` is what the last column sorts by, and `fate` is what it shows.
+// `delay` is what the column of times sorts by, and `fate` is what it shows.
 pub data Entry {
   item: Size,
   story: Text,
@@ -19,6 +20,7 @@ pub data Entry {
   start: night.Time,
   delay: Int?,
   fate: Fate,
+  points: Int,
 }
 
 pub Entry is fields.Fields
@@ -33,6 +35,7 @@ fn entry_for(change: Change) -> Entry {
     start: change.start,
     delay: game.round.delay_for(change),
     fate: game.round.fate_of(change, game.time),
+    points: score.points_for(game.round, change),
   }
 }
 
@@ -44,6 +47,7 @@ pub view Ledger() {
     column("room", "Room"),
     column("start", "Began at"),
     column("delay", "Time to notice"),
+    column("points", "Points", numeric: true),
   ]
   live entries = game.round.plan.changes.map(change => entry_for(change))
   live table = data_table.table(@entries, entry => "{entry.item}", @columns, default_sort: "delay")
@@ -52,6 +56,7 @@ pub view Ledger() {
     <h2>"Everything that changed"</h2>
     <p class="muted">
       "Each change took {night.change_length / 1000} seconds. Your time runs from when it began, and the averages leave out the misses."
+      " A catch earns {score.full_points}, less one for each whole second, and a false alarm costs {score.false_alarm_cost}."
     </p>
     <data_table.Table table={@table} label="Changes">
       view cell(entry, field) { <Cell entry={entry} field={field}/> }
@@ -73,6 +78,7 @@ view Cell(entry: Entry, field: Str) {
     >
       {wording.fate_text(entry.fate)}
     </strong>
+    "points" => "{entry.points}"
     else => "{entry.story}"
   }
 }

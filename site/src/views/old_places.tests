@@ -50,7 +50,7 @@ test "the round window is caught where it stood at dusk, and only once" {
   expect news(tab) == "You've already caught the round window."
   expect tab.texts(css(".panel h3")) == ["1 of 9 caught", "0 of 5 false alarms"]
   skip_to_dawn(tab)
-  expect tab.texts(css(".ledger tbody tr"))[0].ends_with("Attic 12:15 am 53.0 s")
+  expect tab.texts(css(".ledger tbody tr"))[0].ends_with("Attic 12:15 am 53.0 s 47")
 }
 
 // Only a `.piece` has a pointer of its own, a highlight or a focus ring.
@@ -73,7 +73,7 @@ test "the vase is caught where its flowers were, and nothing gives that place aw
   expect tab.count(css(".house :focus-visible")) == 0 and tab.count(css(".house [tabindex]")) == 43
   skip_to_dawn(tab)
   expect tab.texts(css(".ledger tbody tr"))[0]
-    == "The vase lost its flowers. Small Parlor 11:52 pm 57.5 s"
+    == "The vase lost its flowers. Small Parlor 11:52 pm 57.5 s 43"
 }
 
 // Chromium gives this tap to the candlestick, which is the nearest thing that looks like a button.

@@ -5,13 +5,17 @@ import ../game
 import ../night
 import ../round { patience }
 import ../wording
+import ./figures { Score }
 import ./paper { Thumbnail }
 
 pub view WatchPanel() {
   live second: night.Time = game.time - game.time % 1000
 
   <div class="stack choice">
-    <h2 class="figure" role="timer">{night.clock_text(@second)}</h2>
+    <div class="headline">
+      <h2 class="figure" role="timer">{night.clock_text(@second)}</h2>
+      <Score/>
+    </div>
     <progress aria-label="The night so far" max={night.length} value={@second}></progress>
   </div>
   <p class="news" role="status">
