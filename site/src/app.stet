@@ -20,7 +20,7 @@ claim never uses Session.new except [tonight.held]
 
 // Whether it's reached by a link or by "Another night", a night is the one that its number deals.
 claim before Session.new(number, plan) { identical(plan, deal(number)) }
-claim before Session.begin_again(_, number, plan) { identical(plan, deal(number)) }
+claim before Session.begin_again(_, number, plan, _) { identical(plan, deal(number)) }
 
 // The diary gets a night only as it ends, and what it gets is that night's figures.
 claim before diary.record(sightings) {

@@ -4,7 +4,8 @@ import ./night { Time }
 import ./plan { Plan }
 
 // This many false alarms wake the sleeper, so it doesn't pay to click everything.
-pub const patience = 5
+pub type Patience = Int where 1 <= it <= usual_patience
+pub const usual_patience = 5
 
 // A second click on the same furnishing within this time is a slip, and costs nothing more.
 const slip_time = 2000
@@ -19,21 +20,24 @@ pub data Guess { item: Size, time: Time }
 // `catches` has the time at which each furnishing was caught, by its number.
 pub type Round {
   pub readonly plan: Plan,
+  pub readonly patience: Patience,
   pub readonly catches: Map<Size, Time> = Map(),
   pub readonly false_alarms: List<Guess> = [],
 }
   // Nobody gets credit for a furnishing that hadn't begun to change.
   claim every item, time in @catches { has_begun(@plan, item, time) }
-  claim @false_alarms.size <= patience
+  claim @false_alarms.size <= @patience
   // The list of changes is fixed, and a catch stands, whatever methods are added later.
+  claim every method { @patience == old @patience }
   claim every method {
     identical(@plan, old @plan) and every item, time in old @catches { @catches.get(item) == time }
   }
 
-pub fn Round.new(take plan: Plan) -> Round {
+pub fn Round.new(take plan: Plan, patience: Patience = usual_patience) -> Round {
   claim identical(result.plan, plan) and result.catches.size == 0 and result.false_alarms.is_empty()
+  claim result.patience == patience
 
-  Round { plan }
+  Round { plan, patience }
 }
 
 fn has_begun(plan: Plan, item: Size, time: Time) -> Bool {
@@ -42,14 +46,14 @@ fn has_begun(plan: Plan, item: Size, time: Time) -> Bool {
   plan.changes.any(change => change.item == item and change.start < time)
 }
 
-pub fn Round.has_woken_sleeper(self) -> Bool { @false_alarms.size == patience }
+pub fn Round.has_woken_sleeper(self) -> Bool { @false_alarms.size == @patience }
 
 pub fn Round.is_all_caught(self) -> Bool { @plan.changes.all(change => @catches.has(change.item)) }
 
 pub fn Round.is_over(self, time: Time) -> Bool {
-  // The night isn't cut short while there's something to find, unless five false alarms end it.
+  // The night isn't cut short while there's something to find, unless false alarms end it.
   spec has_more = any change in @plan.changes { @catches.get(change.item) is none }
-  claim result == not (has_more and time < night.length and @false_alarms.size < patience)
+  claim result == not (has_more and time < night.length and @false_alarms.size < @patience)
 
   time == night.length or @has_woken_sleeper() or @is_all_caught()
 }

@@ -43,6 +43,13 @@ test "the fifth false alarm ends the night" {
   expect round.guess(0, 20_000) == :too_late
 }
 
+test "a lighter sleeper is woken sooner" {
+  var round = Round(sample_round().plan, patience: 2)
+  expect round.guess(2, 3000) == :false_alarm and not round.is_over(3000)
+  expect round.guess(2, 6000) == :false_alarm and round.has_woken_sleeper()
+  expect round.guess(0, 7000) == :too_late
+}
+
 test "the night ends at dawn, or when nothing is left to catch" {
   var round = sample_round()
   expect round.guess(0, night.length) == :too_late

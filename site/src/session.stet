@@ -1,7 +1,7 @@
 // The course of play, from dusk to dawn and on to the next dusk.
 import ./night { Time }
 import ./plan { Plan }
-import ./round { Round, Verdict }
+import ./round { Patience, Round, Verdict, usual_patience }
 
 pub type Phase = dusk | night | paused | dawn
 
@@ -26,13 +26,17 @@ pub spec fn Session.can_follow(self, was: Session) -> Bool {
   // A night that has ended stays as it is until the next dusk.
   if was.phase == :dawn { return identical(self, was) or @phase == :dusk }
 
-  // Until then, it's the same night with the same list, and nothing that's happened is undone.
+  // One that hasn't begun may give way to another.
+  if was.phase == :dusk and @phase == :dusk { return true }
+
+  // In between, it's the same night with the same list, and nothing that's happened is undone.
   // Nothing more happens unless the night is running.
   @number == was.number
     and identical(@round.plan, was.round.plan)
+    and @round.patience == was.round.patience
     and @time >= was.time
     and @round.false_alarms.size >= was.round.false_alarms.size
-    and (@phase != :dusk or was.phase == :dusk)
+    and @phase != :dusk
     and (was.phase == :night or (@time == was.time and identical(@round, was.round)))
     and every item, time in was.round.catches { @round.catches.get(item) == time }
 }
@@ -91,16 +95,24 @@ pub fn Session.wake_up(edit self) -> Bool {
   true
 }
 
-// Moves on to another night and returns true, if this one has ended.
-pub fn Session.begin_again(edit self, number: Int, take plan: Plan) -> Bool {
-  claim result == (old @phase == :dawn)
+// Moves on to another night and returns true, unless this one is under way.
+pub fn Session.begin_again(
+  edit self,
+  number: Int,
+  take plan: Plan,
+  patience: Patience = usual_patience,
+) -> Bool {
+  claim result == (old @phase == :dawn or old @phase == :dusk)
   claim if result {
-    @phase == :dusk and @number == number and identical(@round.plan, plan)
+    @phase == :dusk
+      and @number == number
+      and identical(@round.plan, plan)
+      and @round.patience == patience
   } else {
     identical(self, old self)
   }
 
-  if @phase != :dawn { return false }
-  (@number, @round, @phase, @time) = (number, Round(plan), :dusk, 0)
+  if @is_under_way() { return false }
+  (@number, @round, @phase, @time) = (number, Round(plan, patience), :dusk, 0)
   true
 }

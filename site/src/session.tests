@@ -1,7 +1,7 @@
 import ./samples { accepted, square }
 
 type Item = Size where it < 3
-type Step = fall_asleep | pause | wait(seconds: u8) | guess(Item) | wake_up | begin_again
+type Step = fall_asleep | pause | wait(seconds: u8) | guess(Item) | wake_up | begin_again(Patience)
 
 // Of three squares, the first changes from 1 s and the second from 30 s. The third stays still.
 const starts = [1000, 30_000]
@@ -20,12 +20,14 @@ data Model {
   number: Int = 1,
   phase: Phase = :dusk,
   time: Int = 0,
+  patience: Int = 5,
   caught_at: List<Int?> = [none, none, none],
   alarms: List<(Int, Int)> = [],
 }
 
 fn Model.guess(edit self, item: Item) {
-  is_over = @time == 96_000 or @alarms.size == 5 or @caught_at.count(time => time is not none) == 2
+  is_over =
+    @time == 96_000 or @alarms.size == @patience or @caught_at.count(time => time is not none) == 2
   if @phase != :night or is_over or @caught_at[item] is not none { return }
   if starts.get(item) is some(start) and start < @time {
     @caught_at[item] = @time
@@ -59,9 +61,9 @@ test "a session agrees with a plain model of the game" (steps: List<Step>) {
         _ = session.wake_up()
         if model.phase != :dusk { model.phase = :dawn }
       }
-      :begin_again => {
-        _ = session.begin_again(session.number + 1, plan)
-        if model.phase == :dawn { model = Model { number: model.number + 1 } }
+      :begin_again(patience) => {
+        _ = session.begin_again(session.number + 1, plan, patience)
+        if model.phase is :dawn | :dusk { model = Model { number: model.number + 1, patience } }
       }
     }
 

@@ -17,7 +17,7 @@ pub fn any_number() -> Int { 1 + Random.below(night_count) }
 
 pub fn advance(take next: Session) {
   proved require next.can_follow(@held)
-  proved require if @held.phase == :dawn and next.phase == :dusk {
+  proved require if next.phase == :dusk and not identical(next, @held) {
     identical(next.round.plan, deal(next.number))
   }
 

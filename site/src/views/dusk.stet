@@ -2,7 +2,6 @@
 import icons { Icon }
 import ../game
 import ../pointer
-import ../round { patience }
 import ../snore { Snorer }
 
 pub view DuskPanel() {
@@ -17,7 +16,7 @@ pub view DuskPanel() {
       <strong>"Click whatever seems different."</strong>
       " Before dawn, {game.round.plan.changes.size} things will change their color, shape, size or place."
     </li>
-    <li><strong>"Don't guess wildly."</strong>" After {patience} false alarms, he wakes up."</li>
+    <li><strong>"Don't guess wildly."</strong>" After {game.round.patience} false alarms, he wakes up."</li>
   </ol>
   <div class="stack choice">
     <span id="snorer" class="muted">"Tonight he's a…"</span>

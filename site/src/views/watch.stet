@@ -3,7 +3,6 @@ import icons { Icon }
 import widgets/dialog
 import ../game
 import ../night
-import ../round { patience }
 import ../wording
 import ./figures { Score }
 import ./paper { Thumbnail }
@@ -57,9 +56,9 @@ view Patience() {
   live used = game.round.false_alarms.size
 
   <div class="row patience">
-    <h3>"{@used} of {patience} false alarms"</h3>
+    <h3>"{@used} of {game.round.patience} false alarms"</h3>
     <span class="end">
-      for bell in 0..patience {
+      for bell in 0..game.round.patience {
         <span class.rung={bell < @used}><Icon name={icons.bell}/></span>
       }
     </span>
