@@ -8,6 +8,9 @@ pub const change_length = 48_000
 // This leaves twelve seconds to find the last change after it has finished.
 pub const latest_start = 36_000
 
+// Nights are numbered from 1 up to this, though a link can ask for any number.
+pub const last_number = 9999
+
 pub type Time = Int where 0 <= it <= length
 pub type Start = Int where 0 <= it <= latest_start
 

@@ -2,9 +2,8 @@
 // every step of the game has to come through `advance`. Nothing else belongs in this file.
 import router
 import ./deal { deal }
+import ./night
 import ./session { Session }
-
-const night_count = 9999
 
 // An address such as "?night=12" asks for a particular night.
 var held = first_session(router.query("night")?.to_int() else any_number())
@@ -13,7 +12,7 @@ pub live session = @held
 
 fn first_session(number: Int) -> Session { Session(number, deal(number)) }
 
-pub fn any_number() -> Int { 1 + Random.below(night_count) }
+pub fn any_number() -> Int { 1 + Random.below(night.last_number) }
 
 pub fn advance(take next: Session) {
   proved require next.can_follow(@held)

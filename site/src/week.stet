@@ -1,0 +1,158 @@
+// A week's stay. Its day, its candles and its total all follow from its list of nights.
+import json { Json }
+import ./days { Day }
+import ./night { last_number }
+import ./round { Round }
+import ./score { full_points, score_of }
+
+pub const all_candles = 3
+pub const candle_bonus = 200
+
+const day_count = 7
+const change_count = 9
+
+pub type Outcome = passed | too_few | woke_him | left
+pub Outcome is Json
+
+// A night that has counted. The limits let a damaged one be refused when it's read.
+pub data Night { day: Day, number: Int, catches: Int, score: Int, outcome: Outcome }
+  where 0 <= catches <= change_count and 0 <= score <= full_points * catches and match outcome {
+    :passed => catches >= day.goal
+    :too_few => catches < day.goal
+    :woke_him => true
+    :left => catches == 0
+  }
+
+pub Night is Json
+
+pub type Week {
+  pub readonly nights: List<Night>,
+  // The night that's being played, or is next.
+  pub readonly number: Int,
+  // It's there from "Lights out" until the night has counted. It's drawn at random, so that no tab
+  // can take another's night for its own.
+  pub readonly ticket: Int?,
+  // The player's best total when the week began.
+  pub readonly to_beat: Size,
+}
+  claim passes(@nights) <= day_count and @nights.size - passes(@nights) <= all_candles
+  claim passes(@nights) < day_count or @nights.size - passes(@nights) < all_candles
+  // Each night was played on the day that had been reached, with a candle still alight.
+  // allow(slow-guard): the claims above leave room for nine nights at most.
+  claim every i, night in @nights {
+    Int(night.day) == passes(@nights[..i]) and i - passes(@nights[..i]) < all_candles
+  }
+  claim every i, night in @nights {
+    number_after(night.number) == (@nights.get(i + 1)?.number else @number)
+  }
+  claim @ticket is none
+    or (passes(@nights) < day_count and @nights.size - passes(@nights) < all_candles)
+
+pub Week is Json
+
+fn passes(nights: [Night]) -> Size { nights.count(night => night.outcome == :passed) }
+
+fn number_after(number: Int) -> Int {
+  claim result == if 1 <= number <= 9998 { number + 1 } else { 1 }
+
+  if 1 <= number < last_number { number + 1 } else { 1 }
+}
+
+pub fn Week.new(number: Int, to_beat: Size) -> Week {
+  claim result.nights.is_empty() and result.ticket is none
+  claim result.number == number and result.to_beat == to_beat
+
+  Week { nights: [], number, ticket: none, to_beat }
+}
+
+pub fn Week.candles(self) -> Size {
+  claim result == 3 - @nights.count(night => night.outcome != :passed)
+
+  all_candles - (@nights.size - passes(@nights))
+}
+
+pub fn Week.is_won(self) -> Bool { passes(@nights) == day_count }
+
+pub fn Week.is_over(self) -> Bool { @is_won() or @candles() == 0 }
+
+pub fn Week.is_mid_night(self) -> Bool { @ticket is not none }
+
+// A week that's been won stays at Sunday.
+pub fn Week.day(self) -> Day {
+  if @is_won() { :sunday } else { Day.all[passes(@nights)] }
+}
+
+pub fn Week.bonus(self) -> Size {
+  if @is_won() { candle_bonus * @candles() } else { 0 }
+}
+
+pub fn Week.total(self) -> Size {
+  spec passed = @nights.filter(night => night.outcome == :passed)
+  spec candles = 3 - (@nights.size - passed.size)
+  claim result
+    == passed.sum(night => night.score) + (if passed.size == 7 { 200 * candles } else { 0 })
+
+  @nights.filter(night => night.outcome == :passed).sum(night => night.score) + @bonus()
+}
+
+pub fn Week.is_new_best(self) -> Bool { @is_over() and @total() > @to_beat }
+
+pub fn Week.put_lights_out(edit self, ticket: Int) {
+  require not @is_over() and not @is_mid_night()
+  claim identical(self, Week { ..old self, ticket })
+
+  @ticket = ticket
+}
+
+pub fn Week.finish(edit self, round: Round) {
+  require @is_mid_night() and round.patience == @day().patience
+  spec day = old @day()
+  claim @counts_night_of(old self)
+  claim @nights.last() is some(night)
+    and night.catches == round.catches.size
+    and night.score == score_of(round)
+    and night.outcome != :left
+    and (night.outcome == :woke_him) == (round.false_alarms.size >= day.patience)
+    and (night.outcome == :passed)
+      == (round.catches.size >= day.goal and round.false_alarms.size < day.patience)
+
+  outcome: Outcome = if round.has_woken_sleeper() {
+    :woke_him
+  } else if round.catches.size < @day().goal {
+    :too_few
+  } else {
+    :passed
+  }
+
+  @count(outcome, round.catches.size, score_of(round))
+}
+
+pub fn Week.leave(edit self) {
+  require @is_mid_night()
+  claim @counts_night_of(old self)
+  claim @nights.last() is some(night)
+    and night.outcome == :left
+    and night.catches == 0
+    and night.score == 0
+
+  // Leaving is no way round a bad night.
+  claim @candles() == old @candles() - 1 and @total() == old @total() and @day() == old @day()
+
+  @count(:left, 0, 0)
+}
+
+fn Week.count(edit self, outcome: Outcome, catches: Size, score: Size) {
+  require @is_mid_night()
+
+  @nights.push(Night { day: @day(), number: @number, catches, score, outcome })
+  (@number, @ticket) = (number_after(@number), none)
+}
+
+// Whether this is `was` with the night that it was playing added to the list, and nothing else.
+pub spec fn Week.counts_night_of(self, was: Week) -> Bool {
+  @nights.size == was.nights.size + 1
+    and @nights[..was.nights.size] == was.nights
+    and @nights[was.nights.size].number == was.number
+    and @ticket is none
+    and @to_beat == was.to_beat
+}
