@@ -39,7 +39,7 @@ main { display: grid; grid-template-columns: minmax(0, 1fr) 22rem }
 .stage div:has(> [aria-label="Zoom in"]) { inset: 0.5rem 0.5rem auto auto }
 
 h1 { font-size: 1.6rem; line-height: 1.05 }
-.panel:has(.lead) h1 { font-size: 3.2rem }
+.panel:has(.invitation) h1 { font-size: 3.2rem }
 h3 { font: 600 1rem var(--font-sans) }
 .eyebrow { color: var(--caught); font-size: 0.8rem; letter-spacing: 0.12em; line-height: 2.25rem; text-transform: uppercase }
 .lead { font: italic 1.3rem / 1.35 var(--font-heading) }
@@ -51,6 +51,11 @@ h3 { font: 600 1rem var(--font-sans) }
 .figures dd { margin: 0; font: 700 1.15rem / 1.4 var(--font-heading); font-variant-numeric: lining-nums tabular-nums }
 .figures > :last-child { text-align: right }
 .score dd { color: var(--caught); font-size: 1.6rem; line-height: 1.1 }
+.standing { padding: 0.5rem 0.75rem; border-radius: var(--radius); background: var(--card) }
+.result strong, .reached { color: var(--caught) }
+.result.failed strong { color: var(--missed) }
+.reached { font-size: 0.8rem }
+.invitation button { flex: 1 }
 .choice > button { width: 100% }
 [role=tabpanel] { padding-top: 0.9rem }
 .link { overflow-wrap: anywhere }
@@ -99,7 +104,7 @@ h3 { font: 600 1rem var(--font-sans) }
   main { grid-template-columns: minmax(0, 1fr) }
   .stage { grid-template-rows: min(86vw, 75dvh); height: auto }
   .panel { gap: 1rem; padding: 1rem }
-  .panel:has(.lead) h1 { font-size: 1.9rem }
+  .panel:has(.invitation) h1 { font-size: 1.9rem }
   .news { min-height: 2lh }
   .trophies { grid-template-columns: repeat(auto-fill, minmax(3.25rem, 1fr)) }
 }

@@ -6,11 +6,13 @@ import ./game
 import ./report
 import ./session { Session }
 import ./sound { Oscillators, Speaker }
+import ./stay
 import ./tonight
 import ./views/ledger { Ledger }
 import ./views/stage { Stage }
 import ./views/dawn { DawnPanel }
 import ./views/dusk { DuskPanel }
+import ./views/figures { Standing }
 import ./views/watch { WatchPanel }
 
 with Speaker = Oscillators {}
@@ -41,6 +43,7 @@ view Page() {
     <Stage/>
     <aside class="panel">
       <Masthead/>
+      if stay.week is some(week) { <Standing week={week}/> }
       match game.phase {
         :dusk => <DuskPanel/>
         :night | :paused => <WatchPanel/>

@@ -5,8 +5,9 @@ import ./diary
 import ./report
 import ./furnishings { Furnishing }
 import ./night { Time }
-import ./round { Verdict }
+import ./round { Verdict, usual_patience }
 import ./snore { Breath, Snorer }
+import ./stay
 import ./stopwatch { Stopwatch }
 import ./tonight
 
@@ -14,7 +15,16 @@ import ./tonight
 pub data Outcome { furnishing: Furnishing, verdict: Verdict, time: Time }
 
 pub var last_outcome: Outcome? = none
-pub var snorer = if prefers_stillness() { Snorer.whiffler } else { Snorer.rumbler }
+var chosen_snorer = if prefers_stillness() { Snorer.whiffler } else { Snorer.rumbler }
+
+// The device is asked again at each dusk, and whenever he falls asleep.
+var wants_stillness = prefers_stillness()
+
+pub live snorer: Snorer = if stay.week is some(week) {
+  if @wants_stillness { :whiffler } else { week.day().snorer }
+} else {
+  @chosen_snorer
+}
 
 pub live number = tonight.session.number
 pub live round = tonight.session.round
@@ -26,9 +36,11 @@ pub live breath = if @is_under_way { snore.breath_at(@time, @snorer) } else { Br
 
 pub fn prefers_stillness() -> Bool { Window.matches_media("(prefers-reduced-motion: reduce)") }
 
-pub fn choose_snorer(chosen: Snorer) { @snorer = chosen }
+pub fn choose_snorer(chosen: Snorer) { @chosen_snorer = chosen }
 
 pub fn fall_asleep() {
+  if @phase == :dusk { stay.put_lights_out() }
+  @wants_stillness = prefers_stillness()
   var session = tonight.session
   session.fall_asleep()
   tonight.advance(session)
@@ -52,15 +64,33 @@ pub fn wake_up() {
   var session = tonight.session
   if not session.wake_up() { return }
   tonight.advance(session)
+  stay.finish(session.round)
   diary.record(report.sightings(session.round, session.time))
 }
 
+pub fn stay_a_week() {
+  stay.begin(@number)
+  next_night()
+}
+
+pub fn another_night() {
+  stay.step_out()
+  next_night()
+}
+
+// Brings on the dusk of the week's next night, if it has one, or else of any night.
 pub fn next_night() {
-  next = tonight.any_number()
+  (next, patience) = if stay.week is some(week) and not week.is_over() {
+    (week.number, week.day().patience)
+  } else {
+    (tonight.any_number(), usual_patience)
+  }
+
   var session = tonight.session
-  if not session.begin_again(next, deal(next)) { return }
+  if not session.begin_again(next, deal(next), patience) { return }
   tonight.advance(session)
   @last_outcome = none
+  @wants_stillness = prefers_stillness()
 
   // Otherwise a reload would bring back the night that a link had asked for.
   router.replace("/")

@@ -1,5 +1,4 @@
 import json
-import ./days { Day }
 import ./plan { Plan }
 import ./samples { accepted, square }
 

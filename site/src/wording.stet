@@ -1,9 +1,12 @@
 // The sentences that the page puts together.
 import ./change { Change }
+import ./days { Day }
 import ./furnishings { Furnishing }
 import ./night { Time, clock_text }
 import ./round { Fate, Round, Verdict }
 import ./score { tenths_of }
+import ./snore { Snorer }
+import ./week { Night, Week }
 
 pub fn story_of(change: Change) -> Text {
   "The {Furnishing.all[change.item].label} {change.story}."
@@ -42,4 +45,22 @@ pub fn ending(round: Round, time: Time) -> Text {
 
   if round.is_all_caught() { return "All of them by {clock_text(time)}, with {alarms}!" }
   "You watched until {clock_text(time)}, with {alarms}."
+}
+
+pub fn briefing(day: Day, snorer: Snorer) -> Text {
+  "Tonight he's a {snorer.label}. You need {day.goal} catches, and {day.patience} false alarms wake him."
+}
+
+pub fn result_of(night: Night) -> Text {
+  match night.outcome {
+    :passed => "You passed {night.day.label}, and {night.score} goes on your total."
+    :too_few => "You failed, with {night.catches} of the {night.day.goal} catches needed."
+    :woke_him => "You failed, because you woke him."
+    :left => "You left night {night.number} before dawn, so you failed it."
+  }
+}
+
+pub fn prospect(week: Week, last: Night) -> Text {
+  if last.outcome == :passed { return "Next is {week.day().label}." }
+  "A candle went out, and it's {week.day().label} again."
 }

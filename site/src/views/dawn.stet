@@ -7,6 +7,8 @@ import ../change { Change }
 import ../diary
 import ../game
 import ../report
+import ../stay
+import ../week { Night, Week }
 import ../wording
 import ./comparison { Comparison }
 import ./figures { Score }
@@ -25,6 +27,9 @@ pub view DawnPanel() {
     </div>
     <Score/>
   </div>
+  if stay.week is some(week) and stay.last_night is some(night) {
+    <Result week={week} night={night}/>
+  }
   if report.biggest_miss(game.round, game.time) is some(miss) {
     <div class="biggest-miss">
       <BeforeAndAfter change={miss}/>
@@ -35,11 +40,31 @@ pub view DawnPanel() {
   <WhatNext/>
 }
 
+view Result(week: Week, night: Night) {
+  <div class="stack choice">
+    <p class="result" class.failed={night.outcome != :passed} role="status">
+      <strong>{wording.result_of(night)}</strong>
+      if not week.is_over() { " {wording.prospect(week, night)}" }
+    </p>
+    if week.is_over() {
+      <AnotherNight/>
+    } else {
+      <button class="primary" on.click={game.next_night()}>
+        <Icon name={icons.moon_star}/>"Next night"
+      </button>
+    }
+  </div>
+}
+
+view AnotherNight() {
+  <button class="primary" on.click={game.another_night()}>
+    <Icon name={icons.moon_star}/>"Another night"
+  </button>
+}
+
 view WhatNext() {
   <div class="stack choice">
-    <button class="primary" on.click={game.next_night()}>
-      <Icon name={icons.moon_star}/>"Another night"
-    </button>
+    if stay.week is none { <AnotherNight/> }
     if @uncopied_link is some(link) {
       <p class="link" role="alert">"Send them this link: {link}"</p>
     }

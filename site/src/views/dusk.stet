@@ -3,11 +3,31 @@ import icons { Icon }
 import ../game
 import ../pointer
 import ../snore { Snorer }
+import ../stay
+import ../week { Week }
+import ../wording
 
 pub view DuskPanel() {
-  var is_touched = pointer.has_touch_screen()
+  if stay.week is some(week) { <WeekNight week={week}/> } else { <SingleNight/> }
+}
 
+view SingleNight() {
   <p class="lead">"While he snores, the furniture gets up to things. Very, very slowly."</p>
+  <Steps/>
+  <SnorerChoice/>
+  <LightsOut/>
+  <div class="row invitation">
+    <button on.click={game.stay_a_week()}><Icon name={icons.calendar_days}/>"Stay a week"</button>
+  </div>
+}
+
+view WeekNight(week: Week) {
+  <p class="lead">{wording.briefing(week.day(), game.snorer)}</p>
+  <Steps/>
+  <LightsOut/>
+}
+
+view Steps() {
   <ol class="steps">
     <li>
       <strong>"Take a good look now."</strong>" It's the last time the house will hold still."
@@ -16,8 +36,14 @@ pub view DuskPanel() {
       <strong>"Click whatever seems different."</strong>
       " Before dawn, {game.round.plan.changes.size} things will change their color, shape, size or place."
     </li>
-    <li><strong>"Don't guess wildly."</strong>" After {game.round.patience} false alarms, he wakes up."</li>
+    <li>
+      <strong>"Don't guess wildly."</strong>
+      " After {game.round.patience} false alarms, he wakes up."
+    </li>
   </ol>
+}
+
+view SnorerChoice() {
   <div class="stack choice">
     <span id="snorer" class="muted">"Tonight he's a…"</span>
     <div class="segmented" role="group" aria-labelledby="snorer">
@@ -28,6 +54,11 @@ pub view DuskPanel() {
       }
     </div>
   </div>
+}
+
+view LightsOut() {
+  var is_touched = pointer.has_touch_screen()
+
   <div class="stack choice floating">
     if @is_touched {
       <p class="touch-hint">

@@ -1,6 +1,8 @@
 // The figures that a player keeps an eye on.
 import ../game
 import ../score { score_of }
+import ../stay
+import ../week { Week, all_candles }
 
 pub view Score() {
   live points = score_of(game.round)
@@ -8,4 +10,40 @@ pub view Score() {
   <dl class="figures score">
     <div><dt>"Score"</dt><dd id="score">"{@points}"</dd></div>
   </dl>
+}
+
+pub view Standing(week: Week) {
+  // Dawn belongs to the day that has just been played.
+  live day = if game.phase == :dawn and stay.last_night is some(night) {
+    night.day
+  } else {
+    week.day()
+  }
+
+  <dl class="figures standing" aria-label="Your week">
+    <div><dt>"Day"</dt><dd id="day">{@day.label}</dd></div>
+    <div><dt>"Goal"</dt><dd id="goal">"{@day.goal} catches"</dd></div>
+    <div>
+      <dt>"Candles"</dt>
+      <dd id="candles">
+        <span class="sr-only">"{week.candles()}"</span><Candles alight={week.candles()}/>
+      </dd>
+    </div>
+    <div><dt>"Total"</dt><dd id="total">"{week.total()}"</dd></div>
+  </dl>
+}
+
+view Candles(alight: Int) {
+  <svg class="candles" viewBox="0 0 54 26" aria-hidden="true">
+    for candle in 0..all_candles {
+      <g class.snuffed={candle >= alight} transform="translate({9 + 18 * candle} 0)">
+        <rect class="wax" x="-4" y="13" width="8" height="13" rx="1.5"/>
+        if candle < alight {
+          <path class="flame" d="M 0 0 Q 8 11 0 12 Q -8 11 0 0 Z"/>
+        } else {
+          <path class="smoke" d="M 0 13 V 10 q -3 -3 0 -5 t 0 -4"/>
+        }
+      </g>
+    }
+  </svg>
 }

@@ -3,6 +3,7 @@ import icons { Icon }
 import widgets/dialog
 import ../game
 import ../night
+import ../stay
 import ../wording
 import ./figures { Score }
 import ./paper { Thumbnail }
@@ -38,6 +39,9 @@ view Catches() {
 
   <div class="stack choice">
     <h3 class="tally">"{@caught.size} of {@changes} caught"</h3>
+    if stay.week is some(week) and @caught.size >= week.day().goal {
+      <p class="reached" role="status">"That's the goal. Play on, or pause and skip to dawn."</p>
+    }
     <div class="trophies">
       for item in @caught {
         change = game.round.plan.change_of(item) else continue

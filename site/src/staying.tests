@@ -1,0 +1,59 @@
+// Steps for the tests that stay a week.
+import test_tabs { BrowserTab, css, wait }
+import ./playing { figure, open_night, skip_to_dawn }
+
+// The first changes of nights 1 to 7, which begin 4.5 s apart.
+const orders: List<List<Text>> = [
+  ["stove", "alarm clock", "curtains"],
+  ["gramophone", "stove", "top hat", "mirror"],
+  ["nightstand", "stove", "lantern", "dress form"],
+  ["stove", "cello", "quilt", "top hat", "lamp"],
+  ["bathtub", "portrait", "seascape", "rubber duck", "armchair"],
+  ["basin", "dresser", "teddy bear", "gramophone", "wardrobe", "vase"],
+  ["top hat", "bathtub", "fern", "birdcage", "alarm clock", "teapot", "dresser"],
+]
+
+pub fn start_week(number: Int = 1) -> BrowserTab {
+  tab = open_night(number)
+  tab.set_frame_rate(4)
+  tab.click("Stay a week")
+  tab
+}
+
+// The night's number, the day, the goal, the candles and the total.
+pub fn standing(tab: BrowserTab) -> Text {
+  figures = ["day", "goal", "candles", "total"].map(name => figure(tab, name))
+  (tab.texts(css(".eyebrow")) + figures).join(", ")
+}
+
+pub fn result(tab: BrowserTab) -> Text { tab.texts(css(".result")).join(" and ") }
+
+// Puts the lights out, and catches the first changes for 99 each.
+pub fn catch_quickly(tab: BrowserTab, number: Int, count: Int) {
+  tab.click("Lights out")
+  for earlier, label in orders[number - 1][..count] {
+    wait(if earlier == 0 { 1500ms } else { 4500ms })
+    tab.press_in(label, "enter")
+  }
+}
+
+pub fn pass_quickly(tab: BrowserTab, number: Int) {
+  catch_quickly(tab, number, orders[number - 1].size)
+  skip_to_dawn(tab)
+}
+
+pub fn fail_at_once(tab: BrowserTab) {
+  tab.click("Lights out")
+  skip_to_dawn(tab)
+}
+
+// The ticket's second case, which ends at Monday's dawn.
+pub fn pass_monday(tab: BrowserTab) {
+  tab.click("Lights out")
+  for (pause, label) in [(10s, "stove"), (2s, "alarm clock"), (3s, "curtains")] {
+    wait(pause)
+    tab.press_in(label, "enter")
+  }
+
+  skip_to_dawn(tab)
+}

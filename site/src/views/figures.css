@@ -1,0 +1,5 @@
+.candles { display: block; height: 1.4em }
+.wax { fill: var(--foreground) }
+.snuffed .wax { fill: #5d5890 }
+.flame { fill: #ffb347; filter: drop-shadow(0 0 2px var(--caught)) }
+.smoke { fill: none; stroke: var(--input); stroke-linecap: round }
