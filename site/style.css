@@ -56,6 +56,7 @@ h3 { font: 600 1rem var(--font-sans) }
 .result.failed strong { color: var(--missed) }
 .reached { font-size: 0.8rem }
 .invitation button { flex: 1 }
+.summary :is(th, td) { padding-inline: 0.3rem; font-size: 0.8rem }
 .choice > button { width: 100% }
 [role=tabpanel] { padding-top: 0.9rem }
 .link { overflow-wrap: anywhere }

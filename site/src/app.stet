@@ -1,5 +1,6 @@
 import icons { Icon }
 import widgets/toasts
+import ./best
 import ./deal { deal }
 import ./diary
 import ./game
@@ -31,9 +32,9 @@ claim before diary.record(sightings) {
   }
 }
 
-// Nothing else writes to the browser's storage, apart from the sound's switch.
+// Nothing else writes to the browser's storage, apart from the sound's switch and the best total.
 claim never uses diary.record except [game.wake_up]
-claim never uses Storage.set except [diary.record, sound.toggle]
+claim never uses Storage.set except [diary.record, sound.toggle, best.record]
 
 // Nothing can take back a plain toast, so one could stay over the house when the night begins.
 claim never uses toasts.show

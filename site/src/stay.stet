@@ -1,4 +1,5 @@
 // The week that this tab is playing.
+import ./best
 import ./round { Round }
 import ./week { Night, Week }
 
@@ -8,7 +9,7 @@ pub var week: Week? = none
 // At dawn, this is the night that has just been played.
 pub live last_night: Night? = @week?.nights.last()
 
-pub fn begin(number: Int) { @week = Week(number, 0) }
+pub fn begin(number: Int) { @week = Week(number, best.total else 0) }
 
 pub fn put_lights_out() {
   if edit @week is some(week) { week.put_lights_out(Random.below(Int.max_value())) }
@@ -16,6 +17,7 @@ pub fn put_lights_out() {
 
 pub fn finish(round: Round) {
   if edit @week is some(week) { week.finish(round) }
+  if @week is some(week) and week.is_over() { best.record(week) }
 }
 
 pub fn step_out() { @week = none }

@@ -57,3 +57,9 @@ pub fn pass_monday(tab: BrowserTab) {
 
   skip_to_dawn(tab)
 }
+
+// The summary's announcement, and then its rows.
+pub fn summary(tab: BrowserTab) -> List<Text> { tab.texts(css(".outcome > *, .summary tbody tr")) }
+
+// What's beside "Stay a week".
+pub fn invitation(tab: BrowserTab) -> List<Text> { tab.texts(css(".invitation > *")) }

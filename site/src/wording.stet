@@ -6,7 +6,7 @@ import ./night { Time, clock_text }
 import ./round { Fate, Round, Verdict }
 import ./score { tenths_of }
 import ./snore { Snorer }
-import ./week { Night, Week }
+import ./week { Night, Outcome, Week }
 
 pub fn story_of(change: Change) -> Text {
   "The {Furnishing.all[change.item].label} {change.story}."
@@ -63,4 +63,10 @@ pub fn result_of(night: Night) -> Text {
 pub fn prospect(week: Week, last: Night) -> Text {
   if last.outcome == :passed { return "Next is {week.day().label}." }
   "A candle went out, and it's {week.day().label} again."
+}
+
+pub table outcome_text(outcome: Outcome) -> Str {
+  :passed               => "Passed"
+  :too_few or :woke_him => "Failed"
+  :left                 => "Left"
 }

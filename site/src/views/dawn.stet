@@ -13,6 +13,7 @@ import ../wording
 import ./comparison { Comparison }
 import ./figures { Score }
 import ./paper { Thumbnail }
+import ./summary { Summary }
 
 type Span = tonight | lately
 
@@ -47,6 +48,7 @@ view Result(week: Week, night: Night) {
       if not week.is_over() { " {wording.prospect(week, night)}" }
     </p>
     if week.is_over() {
+      <Summary week={week}/>
       <AnotherNight/>
     } else {
       <button class="primary" on.click={game.next_night()}>

@@ -6,6 +6,7 @@ import ../snore { Snorer }
 import ../stay
 import ../week { Week }
 import ../wording
+import ./summary { Best }
 
 pub view DuskPanel() {
   if stay.week is some(week) { <WeekNight week={week}/> } else { <SingleNight/> }
@@ -18,6 +19,7 @@ view SingleNight() {
   <LightsOut/>
   <div class="row invitation">
     <button on.click={game.stay_a_week()}><Icon name={icons.calendar_days}/>"Stay a week"</button>
+    <Best/>
   </div>
 }
 

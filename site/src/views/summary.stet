@@ -1,0 +1,53 @@
+// How a week went, once it's won or lost.
+import fields
+import extra/data_table { column }
+import ../best
+import ../week { Night, Week }
+import ../wording
+
+pub data Line { day: Text, number: Text, catches: Int, score: Int, result: Text }
+
+pub Line is fields.Fields
+
+fn line_for(night: Night) -> Line {
+  Line {
+    day: night.day.label,
+    number: "{night.number}",
+    catches: night.catches,
+    score: night.score,
+    result: wording.outcome_text(night.outcome),
+  }
+}
+
+pub view Summary(week: Week) {
+  live columns = [
+    column("day", "Day", sortable: false),
+    column("number", "Night", sortable: false, numeric: true),
+    column("catches", "Caught", sortable: false, numeric: true),
+    column("score", "Score", sortable: false, numeric: true),
+    column("result", "Result", sortable: false),
+  ]
+  live lines = week.nights.map(night => line_for(night))
+  live table = data_table.table(@lines, line => line.number, @columns)
+
+  <section class="summary stack choice" aria-label="The week's summary">
+    <div class="outcome" role="status">
+      <h2>
+        if week.is_won() { "You won the week!" } else { "The week is lost" }
+      </h2>
+      <p class="final-total"><span class="sr-only">"Total: "</span>"{week.total()}"</p>
+      if week.is_won() {
+        <p>
+          "That includes {week.bonus()} for {week.candles().with_noun("candle", "candles")} left."
+        </p>
+      }
+      if week.is_new_best() { <p><strong>"A new best!"</strong></p> }
+      <Best/>
+    </div>
+    <data_table.Table table={@table} label="The week's nights" cards={false}/>
+  </section>
+}
+
+pub view Best() {
+  if best.total is some(total) { <p class="best muted">"Your best: {total}"</p> }
+}
