@@ -57,6 +57,7 @@ h3 { font: 600 1rem var(--font-sans) }
 .reached { font-size: 0.8rem }
 .invitation button { flex: 1 }
 .summary :is(th, td) { padding-inline: 0.3rem; font-size: 0.8rem }
+.notice { padding-left: 0.6rem; border-left: 3px solid var(--missed); font-size: 0.9rem; line-height: 1.3 }
 .choice > button { width: 100% }
 [role=tabpanel] { padding-top: 0.9rem }
 .link { overflow-wrap: anywhere }

@@ -1,9 +1,9 @@
 import icons { Icon }
 import widgets/toasts
-import ./best
 import ./deal { deal }
 import ./diary
 import ./game
+import ./guestbook
 import ./report
 import ./session { Session }
 import ./sound { Oscillators, Speaker }
@@ -14,6 +14,7 @@ import ./views/stage { Stage }
 import ./views/dawn { DawnPanel }
 import ./views/dusk { DuskPanel }
 import ./views/figures { Standing }
+import ./views/notices { Notices }
 import ./views/watch { WatchPanel }
 
 with Speaker = Oscillators {}
@@ -32,9 +33,10 @@ claim before diary.record(sightings) {
   }
 }
 
-// Nothing else writes to the browser's storage, apart from the sound's switch and the best total.
+// Nothing else writes to the browser's storage, apart from the sound's switch and the week's one
+// way in.
 claim never uses diary.record except [game.wake_up]
-claim never uses Storage.set except [diary.record, sound.toggle, best.record]
+claim never uses Storage.set except [diary.record, sound.toggle, guestbook.amend]
 
 // Nothing can take back a plain toast, so one could stay over the house when the night begins.
 claim never uses toasts.show
@@ -44,7 +46,10 @@ view Page() {
     <Stage/>
     <aside class="panel">
       <Masthead/>
-      if stay.week is some(week) { <Standing week={week}/> }
+      if stay.week is some(week) {
+        <Standing week={week}/>
+        <Notices/>
+      }
       match game.phase {
         :dusk => <DuskPanel/>
         :night | :paused => <WatchPanel/>

@@ -2,6 +2,7 @@
 import router
 import ./deal { deal }
 import ./diary
+import ./guestbook
 import ./report
 import ./furnishings { Furnishing }
 import ./night { Time }
@@ -39,7 +40,7 @@ pub fn prefers_stillness() -> Bool { Window.matches_media("(prefers-reduced-moti
 pub fn choose_snorer(chosen: Snorer) { @chosen_snorer = chosen }
 
 pub fn fall_asleep() {
-  if @phase == :dusk { stay.put_lights_out() }
+  if @phase == :dusk and not stay.put_lights_out() { return }
   @wants_stillness = prefers_stillness()
   var session = tonight.session
   session.fall_asleep()
@@ -64,13 +65,21 @@ pub fn wake_up() {
   var session = tonight.session
   if not session.wake_up() { return }
   tonight.advance(session)
-  stay.finish(session.round)
-  diary.record(report.sightings(session.round, session.time))
+  if stay.finish(session.round) { diary.record(report.sightings(session.round, session.time)) }
 }
 
 pub fn stay_a_week() {
-  stay.begin(@number)
+  if stay.begin(@number) { next_night() }
+}
+
+pub fn back_to_the_week() {
+  stay.take_up()
   next_night()
+}
+
+// A link gives a single night, and leaves the week alone.
+task resume_the_week {
+  if router.query("night") is none and guestbook.has_week_under_way { back_to_the_week() }
 }
 
 pub fn another_night() {

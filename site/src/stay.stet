@@ -1,23 +1,57 @@
 // The week that this tab is playing.
 import ./best
+import ./guestbook
 import ./round { Round }
-import ./week { Night, Week }
+import ./week { Night, Week, may_follow }
 
-// It's none on a single night.
+// It's as this tab last knew it, and is none on a single night.
 pub var week: Week? = none
 
-// At dawn, this is the night that has just been played.
-pub live last_night: Night? = @week?.nights.last()
+// At dawn this is the night just played, unless that didn't count. At dusk it's the one before.
+pub live last_night: Night? = @week?.last_night()
 
-pub fn begin(number: Int) { @week = Week(number, best.total else 0) }
-
-pub fn put_lights_out() {
-  if edit @week is some(week) { week.put_lights_out(Random.below(Int.max_value())) }
+// Returns false if there's a week under way already.
+pub fn begin(number: Int) -> Bool {
+  guestbook.look_again()
+  was = copy guestbook.week
+  if was is some(last) and not last.is_over() { return false }
+  move_on(was, Week(number, best.total else 0))
 }
 
-pub fn finish(round: Round) {
-  if edit @week is some(week) { week.finish(round) }
-  if @week is some(week) and week.is_over() { best.record(week) }
+// Whatever night was being played, here or in another tab, has been left.
+pub fn take_up() {
+  guestbook.look_again()
+  while guestbook.week is some(was) and was.is_mid_night() {
+    var next = copy was
+    next.leave()
+    _ = guestbook.amend(was, next)
+  }
+
+  @week = guestbook.week
+}
+
+// Returns false if the night is no longer this tab's to play.
+pub fn put_lights_out() -> Bool {
+  was = @week else return true
+  var next = copy was
+  next.put_lights_out(Random.below(Int.max_value()))
+  move_on(was, next)
+}
+
+// Returns false if the night has already counted as left.
+pub fn finish(round: Round) -> Bool {
+  was = @week else return true
+  var next = copy was
+  next.finish(round)
+  move_on(was, next)
 }
 
 pub fn step_out() { @week = none }
+
+fn move_on(was: Week?, next: Week?) -> Bool {
+  proved require may_follow(was, next)
+
+  if not guestbook.amend(was, next) { return false }
+  @week = next
+  true
+}

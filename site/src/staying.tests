@@ -63,3 +63,19 @@ pub fn summary(tab: BrowserTab) -> List<Text> { tab.texts(css(".outcome > *, .su
 
 // What's beside "Stay a week".
 pub fn invitation(tab: BrowserTab) -> List<Text> { tab.texts(css(".invitation > *")) }
+
+pub fn notices(tab: BrowserTab) -> List<Text> { tab.texts(css(".notice")) }
+
+pub fn left_notice(number: Int) -> Text {
+  "You left night {number} before dawn, so you failed it. A candle went out."
+}
+
+// Where the ticket's second case ends up.
+pub const tuesday = "Night no. 2, Tuesday, 4 catches, 3, 277"
+
+pub fn reach_tuesday() -> BrowserTab {
+  tab = start_week()
+  pass_monday(tab)
+  tab.click("Next night")
+  tab
+}

@@ -48,7 +48,7 @@ pub type Week {
   claim @ticket is none
     or (passes(@nights) < day_count and @nights.size - passes(@nights) < all_candles)
 
-pub Week is Json
+pub Week is Json { is_saved = true }
 
 fn passes(nights: [Night]) -> Size { nights.count(night => night.outcome == :passed) }
 
@@ -76,6 +76,10 @@ pub fn Week.is_won(self) -> Bool { passes(@nights) == day_count }
 pub fn Week.is_over(self) -> Bool { @is_won() or @candles() == 0 }
 
 pub fn Week.is_mid_night(self) -> Bool { @ticket is not none }
+
+pub fn Week.last_night(self) -> Night? {
+  if @is_mid_night() { none } else { @nights.last() }
+}
 
 // A week that's been won stays at Sunday.
 pub fn Week.day(self) -> Day {
@@ -155,4 +159,19 @@ pub spec fn Week.counts_night_of(self, was: Week) -> Bool {
     and @nights[was.nights.size].number == was.number
     and @ticket is none
     and @to_beat == was.to_beat
+}
+
+// The only ways in which the saved week may change, where none stands for no week.
+pub spec fn may_follow(before: Week?, after: Week?) -> Bool {
+  // A new week can begin only if none is under way.
+  is_new = after is some(next) and next.nights.is_empty() and next.ticket is none
+  was = before else return is_new
+  if was.is_over() { return is_new }
+
+  // Once the lights are out, there's no way on but to have that night count.
+  if was.is_mid_night() { return after is some(next) and next.counts_night_of(was) }
+
+  // At dusk, the lights can go out, or the week can be given up.
+  next = after else return true
+  next.is_mid_night() and identical(next, Week { ..was, ticket: next.ticket })
 }

@@ -6,12 +6,14 @@ import widgets/toasts
 import ../change { Change }
 import ../diary
 import ../game
+import ../guestbook
 import ../report
 import ../stay
 import ../week { Night, Week }
 import ../wording
 import ./comparison { Comparison }
 import ./figures { Score }
+import ./notices { BackToTheWeek }
 import ./paper { Thumbnail }
 import ./summary { Summary }
 
@@ -58,7 +60,7 @@ view Result(week: Week, night: Night) {
   </div>
 }
 
-view AnotherNight() {
+pub view AnotherNight() {
   <button class="primary" on.click={game.another_night()}>
     <Icon name={icons.moon_star}/>"Another night"
   </button>
@@ -66,7 +68,10 @@ view AnotherNight() {
 
 view WhatNext() {
   <div class="stack choice">
-    if stay.week is none { <AnotherNight/> }
+    if stay.week is none {
+      <AnotherNight/>
+      if guestbook.has_week_under_way { <BackToTheWeek/> }
+    }
     if @uncopied_link is some(link) {
       <p class="link" role="alert">"Send them this link: {link}"</p>
     }

@@ -1,15 +1,25 @@
 // The panel before the night begins.
 import icons { Icon }
 import ../game
+import ../guestbook
 import ../pointer
 import ../snore { Snorer }
 import ../stay
 import ../week { Week }
 import ../wording
-import ./summary { Best }
+import ./dawn { AnotherNight }
+import ./notices { BackToTheWeek }
+import ./summary { Best, Summary }
 
 pub view DuskPanel() {
-  if stay.week is some(week) { <WeekNight week={week}/> } else { <SingleNight/> }
+  match stay.week {
+    none => <SingleNight/>
+    some(week) if week.is_over() => {
+      <Summary week={week}/>
+      <AnotherNight/>
+    }
+    some(week) => <WeekNight week={week}/>
+  }
 }
 
 view SingleNight() {
@@ -18,8 +28,12 @@ view SingleNight() {
   <SnorerChoice/>
   <LightsOut/>
   <div class="row invitation">
-    <button on.click={game.stay_a_week()}><Icon name={icons.calendar_days}/>"Stay a week"</button>
-    <Best/>
+    if guestbook.has_week_under_way {
+      <BackToTheWeek/>
+    } else {
+      <button on.click={game.stay_a_week()}><Icon name={icons.calendar_days}/>"Stay a week"</button>
+      <Best/>
+    }
   </div>
 }
 

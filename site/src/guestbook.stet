@@ -1,0 +1,43 @@
+// The latest week, which the browser keeps for all of its tabs. Every change has to come through
+// `amend`. It isn't in a storage.slot, which would leave an outdated copy behind if a save failed.
+import json
+import ./best
+import ./week { Week, may_follow }
+
+const key = "week"
+
+// What the browser had when this tab last looked.
+var seen: Text? = Storage.get(:local, key)
+
+pub var week: Week? = read_week(@seen)
+pub var is_unsaved = false
+
+pub live has_week_under_way = @week is some(week) and not week.is_over()
+
+// A damaged week is dropped.
+fn read_week(text: Text?) -> Week? { json.try_decode<Week>(try text) }
+
+pub fn look_again() {
+  text = Storage.get(:local, key)
+  if text != @seen { (@week, @seen, @is_unsaved) = (read_week(text), text, false) }
+}
+
+// Changes nothing, and returns false, unless the week is still as it `was`.
+pub fn amend(was: Week?, next: Week?) -> Bool {
+  proved require may_follow(was, next)
+
+  look_again()
+  if @week != was { return false }
+  save(next)
+  if next is some(week) and week.is_over() { best.record(week) }
+  true
+}
+
+fn save(next: Week?) {
+  @week = next
+  @is_unsaved = not Storage.set(:local, key, next.map(week => json.encode(week)))
+
+  // A reload would bring back the older copy, and with it a night that's been played.
+  if @is_unsaved { _ = Storage.set(:local, key, none) }
+  @seen = Storage.get(:local, key)
+}

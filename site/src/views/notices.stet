@@ -1,0 +1,23 @@
+// What's happened to the week while the player wasn't looking, and the way back to it.
+import icons { Icon }
+import ../game
+import ../guestbook
+import ../stay
+import ../wording
+
+pub view Notices() {
+  if game.phase == :dusk and stay.last_night is some(night) and night.outcome == :left {
+    <p class="notice" role="alert">"{wording.result_of(night)} A candle went out."</p>
+  }
+  if guestbook.is_unsaved {
+    <p class="notice" role="alert">
+      "Nothing can be saved, so this week lasts until the page closes."
+    </p>
+  }
+}
+
+pub view BackToTheWeek() {
+  <button on.click={game.back_to_the_week()}>
+    <Icon name={icons.calendar_days}/>"Back to the week"
+  </button>
+}
