@@ -1,4 +1,5 @@
 import icons { Icon }
+import widgets/dialog
 import widgets/toasts
 import ./deal { deal }
 import ./diary
@@ -38,6 +39,9 @@ claim before diary.record(sightings) {
 claim never uses diary.record except [game.wake_up]
 claim never uses Storage.set except [diary.record, sound.toggle, guestbook.amend]
 
+// A week is given up only when the player has said yes.
+claim before stay.give_up(_) { dialog.confirm returned true }
+
 // Nothing can take back a plain toast, so one could stay over the house when the night begins.
 claim never uses toasts.show
 
@@ -57,6 +61,7 @@ view Page() {
       }
     </aside>
     if game.phase == :dawn { <Ledger/> }
+    <dialog.ConfirmDialog/>
     <toasts.ToastList/>
   </main>
 }

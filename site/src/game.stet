@@ -1,5 +1,6 @@
 // The state of the game, from dusk to dawn.
 import router
+import widgets/dialog
 import ./deal { deal }
 import ./diary
 import ./guestbook
@@ -75,6 +76,20 @@ pub fn stay_a_week() {
 pub fn back_to_the_week() {
   stay.take_up()
   next_night()
+}
+
+pub action give_up_the_week() {
+  skip if running
+
+  asked = copy stay.week else return
+  is_sure = await dialog.confirm(
+    "Give up the week?",
+    detail: "Its total of {asked.total()} won't count toward your best.",
+    accept: "Give up",
+    decline: "Keep going",
+    is_destructive: true,
+  )
+  if is_sure and stay.give_up(asked) { next_night() }
 }
 
 // A link gives a single night, and leaves the week alone.

@@ -46,6 +46,11 @@ pub fn finish(round: Round) -> Bool {
   move_on(was, next)
 }
 
+// `asked` is the week as it stood when the player was asked. Returns false if it has moved on.
+pub fn give_up(asked: Week) -> Bool {
+  not asked.is_mid_night() and not asked.is_over() and move_on(copy asked, none)
+}
+
 pub fn step_out() { @week = none }
 
 fn move_on(was: Week?, next: Week?) -> Bool {

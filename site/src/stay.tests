@@ -1,7 +1,8 @@
 import test_tabs { BrowserTab, css, open_blank_tab, wait }
-import ./playing { figure, number_in, skip_to_dawn }
+import ./playing { figure, number_in, open_night, skip_to_dawn }
 import ./staying {
-  catch_quickly, fail_at_once, pass_monday, pass_quickly, result, standing, start_week,
+  catch_quickly, fail_at_once, invitation, pass_monday, pass_quickly, reach_tuesday, result,
+  standing, start_week, tuesday,
 }
 
 with test_tabs
@@ -73,4 +74,35 @@ test "after night 9999, or a number that's out of range, comes night 1" {
   fail_at_once(tab)
   tab.click("Next night")
   expect standing(tab) == "Night no. 1, Monday, 3 catches, 2, 0"
+}
+
+test "giving up asks first, and sets no best" {
+  set_time_limit(120s)
+  tab = reach_tuesday()
+  for label in ["Give up the week", "Keep going"] { tab.click(label) }
+  tab.click("Give up the week")
+  tab.press("escape")
+  tab.reload()
+  expect standing(tab) == tuesday
+
+  for label in ["Give up the week", "Give up"] { tab.click(label) }
+  expect invitation(tab) == ["Stay a week"]
+  tab.reload()
+  expect invitation(tab) == ["Stay a week"]
+}
+
+test "a single night after the week has the snorer that I chose, and five false alarms" {
+  set_time_limit(120s)
+  tab = open_night()
+  for label in ["Foghorn", "Stay a week"] { tab.click(label) }
+  for number in 1..=2 {
+    pass_quickly(tab, number)
+    expect not tab.is_visible("Give up the week")
+    tab.click("Next night")
+  }
+
+  for label in ["Give up the week", "Give up"] { tab.click(label) }
+  expect tab.texts(css("[aria-pressed=true]")) == ["Foghorn"]
+  tab.click("Lights out")
+  expect tab.texts(css(".panel h3")) == ["0 of 9 caught", "0 of 5 false alarms"]
 }

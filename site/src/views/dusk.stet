@@ -41,6 +41,7 @@ view WeekNight(week: Week) {
   <p class="lead">{wording.briefing(week.day(), game.snorer)}</p>
   <Steps/>
   <LightsOut/>
+  <button class="ghost small" on.click={game.give_up_the_week()}>"Give up the week"</button>
 }
 
 view Steps() {

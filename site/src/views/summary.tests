@@ -37,6 +37,8 @@ test "just the quick catches needed win the week with 3966" {
 
   tab.reload()
   expect invitation(tab) == ["Stay a week", "Your best: 3966"]
+  for label in ["Stay a week", "Give up the week", "Give up"] { tab.click(label) }
+  expect invitation(tab) == ["Stay a week", "Your best: 3966"]
 }
 
 test "a lost week can be my best, but a tie or a lower total isn't a new one" {
