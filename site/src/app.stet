@@ -51,8 +51,8 @@ view Page() {
     <aside class="panel">
       <Masthead/>
       if stay.week is some(week) {
-        <Standing week={week}/>
-        <Notices/>
+        <Standing/>
+        <Notices week={week}/>
       }
       match game.phase {
         :dusk => <DuskPanel/>

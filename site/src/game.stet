@@ -74,6 +74,8 @@ pub fn stay_a_week() {
 }
 
 pub fn back_to_the_week() {
+  // A tab that has fallen behind may still be playing.
+  wake_up()
   stay.take_up()
   next_night()
 }
@@ -118,6 +120,14 @@ pub fn next_night() {
 
   // Otherwise a reload would bring back the night that a link had asked for.
   router.replace("/")
+}
+
+// A tab at dusk follows the week, but waits for a night that's being played elsewhere.
+task keep_up {
+  run while @phase == :dusk and stay.is_behind and not guestbook.is_mid_night
+
+  stay.catch_up()
+  next_night()
 }
 
 task pass_the_night {

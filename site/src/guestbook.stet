@@ -1,6 +1,7 @@
 // The latest week, which the browser keeps for all of its tabs. Every change has to come through
 // `amend`. It isn't in a storage.slot, which would leave an outdated copy behind if a save failed.
 import json
+import storage
 import ./best
 import ./week { Week, may_follow }
 
@@ -13,6 +14,9 @@ pub var week: Week? = read_week(@seen)
 pub var is_unsaved = false
 
 pub live has_week_under_way = @week is some(week) and not week.is_over()
+pub live is_mid_night = @week is some(week) and week.is_mid_night()
+
+live other_tabs = storage.watch(key, on.outside_change: look_again())
 
 // A damaged week is dropped.
 fn read_week(text: Text?) -> Week? { json.try_decode<Week>(try text) }

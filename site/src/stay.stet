@@ -7,6 +7,9 @@ import ./week { Night, Week, may_follow }
 // It's as this tab last knew it, and is none on a single night.
 pub var week: Week? = none
 
+// The summary of a finished week stays true, whatever other tabs go on to do.
+pub live is_behind = @week is some(week) and not week.is_over() and @week != guestbook.week
+
 // At dawn this is the night just played, unless that didn't count. At dusk it's the one before.
 pub live last_night: Night? = @week?.last_night()
 
@@ -27,8 +30,10 @@ pub fn take_up() {
     _ = guestbook.amend(was, next)
   }
 
-  @week = guestbook.week
+  catch_up()
 }
+
+pub fn catch_up() { @week = guestbook.week }
 
 // Returns false if the night is no longer this tab's to play.
 pub fn put_lights_out() -> Bool {

@@ -47,12 +47,12 @@ view Result(week: Week, night: Night) {
   <div class="stack choice">
     <p class="result" class.failed={night.outcome != :passed} role="status">
       <strong>{wording.result_of(night)}</strong>
-      if not week.is_over() { " {wording.prospect(week, night)}" }
+      if not week.is_over() and not stay.is_behind { " {wording.prospect(week, night)}" }
     </p>
     if week.is_over() {
       <Summary week={week}/>
       <AnotherNight/>
-    } else {
+    } else if not stay.is_behind {
       <button class="primary" on.click={game.next_night()}>
         <Icon name={icons.moon_star}/>"Next night"
       </button>

@@ -18,7 +18,7 @@ pub view DuskPanel() {
       <Summary week={week}/>
       <AnotherNight/>
     }
-    some(week) => <WeekNight week={week}/>
+    some(week) => if not stay.is_behind { <WeekNight week={week}/> }
   }
 }
 

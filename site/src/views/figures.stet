@@ -1,5 +1,7 @@
 // The figures that a player keeps an eye on.
+import ../days { Day }
 import ../game
+import ../guestbook
 import ../score { score_of }
 import ../stay
 import ../week { Week, all_candles }
@@ -12,17 +14,20 @@ pub view Score() {
   </dl>
 }
 
-pub view Standing(week: Week) {
-  // Dawn belongs to the day that has just been played.
-  live day = if game.phase == :dawn and stay.last_night is some(night) {
-    night.day
-  } else {
-    week.day()
+pub view Standing() {
+  if stay.is_behind {
+    if guestbook.week is some(latest) { <Figures week={latest} day={latest.day()}/> }
+  } else if stay.week is some(week) {
+    // Dawn belongs to the day that has just been played.
+    played = if game.phase == :dawn { stay.last_night?.day } else { none }
+    <Figures week={week} day={played else week.day()}/>
   }
+}
 
+view Figures(week: Week, day: Day) {
   <dl class="figures standing" aria-label="Your week">
-    <div><dt>"Day"</dt><dd id="day">{@day.label}</dd></div>
-    <div><dt>"Goal"</dt><dd id="goal">"{@day.goal} catches"</dd></div>
+    <div><dt>"Day"</dt><dd id="day">{day.label}</dd></div>
+    <div><dt>"Goal"</dt><dd id="goal">"{day.goal} catches"</dd></div>
     <div>
       <dt>"Candles"</dt>
       <dd id="candles">

@@ -39,7 +39,7 @@ view Catches() {
 
   <div class="stack choice">
     <h3 class="tally">"{@caught.size} of {@changes} caught"</h3>
-    if stay.week is some(week) and @caught.size >= week.day().goal {
+    if stay.week is some(week) and not stay.is_behind and @caught.size >= week.day().goal {
       <p class="reached" role="status">"That's the goal. Play on, or pause and skip to dawn."</p>
     }
     <div class="trophies">
