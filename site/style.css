@@ -46,17 +46,21 @@ h3 { font: 600 1rem var(--font-sans) }
 .figure { font-family: var(--font-heading); font-size: 2.6rem; font-variant-numeric: lining-nums tabular-nums; line-height: 1.1 }
 .verdict .figure { font-size: 2.1rem }
 .headline { display: flex; align-items: start; justify-content: space-between; gap: 0.75rem }
+.vigil { align-items: center }
+.vigil .figure { flex: 1; font-size: 2rem; white-space: nowrap }
 .figures { display: flex; justify-content: space-between; gap: 0.75rem; margin: 0 }
 .figures dt { color: var(--muted-foreground); font-size: 0.75rem; line-height: 1.2 }
 .figures dd { margin: 0; font: 700 1.15rem / 1.4 var(--font-heading); font-variant-numeric: lining-nums tabular-nums }
 .figures > :last-child { text-align: right }
 .score dd { color: var(--caught); font-size: 1.6rem; line-height: 1.1 }
-.standing { padding: 0.5rem 0.75rem; border-radius: var(--radius); background: var(--card) }
+.standing dd { font-size: 1.05rem; white-space: nowrap }
+.standing { gap: 0.25rem; padding: 0.5rem 0.6rem; border-radius: var(--radius); background: var(--card) }
 .result strong, .reached { color: var(--caught) }
 .result.failed strong { color: var(--missed) }
 .reached { font-size: 0.8rem }
 .invitation button { flex: 1 }
-.summary :is(th, td) { padding-inline: 0.3rem; font-size: 0.8rem }
+.summary :is(th, td) { height: 1.9rem; padding: 0 0.3rem; font-size: 0.8rem }
+.summary :is(th, td):last-child { padding-left: 0.9rem }
 .notice { padding-left: 0.6rem; border-left: 3px solid var(--missed); font-size: 0.9rem; line-height: 1.3 }
 .choice > button { width: 100% }
 [role=tabpanel] { padding-top: 0.9rem }
@@ -105,8 +109,21 @@ h3 { font: 600 1rem var(--font-sans) }
 @media (max-width: 40rem), (orientation: portrait) {
   main { grid-template-columns: minmax(0, 1fr) }
   .stage { grid-template-rows: min(86vw, 75dvh); height: auto }
-  .panel { gap: 1rem; padding: 1rem }
+  .panel { gap: 0.6rem; padding: 0.25rem 1rem 1rem }
+  .panel h1 { font-size: 1.4rem }
   .panel:has(.invitation) h1 { font-size: 1.9rem }
+  .lead, .news { font-size: 1.1rem }
   .news { min-height: 2lh }
-  .trophies { grid-template-columns: repeat(auto-fill, minmax(3.25rem, 1fr)) }
+  .standing { padding-block: 0.3rem }
+  .verdict p { font-size: 0.875rem }
+
+  /* A week's figures take the title's place. */
+  .panel:has(.standing) h1 { position: absolute; clip-path: inset(50%) }
+  .trophies { grid-template-columns: repeat(9, minmax(0, 1fr)); gap: 0.25rem }
+  .trophies .thumbnail { padding: 0.2rem }
+  .trophies span { font-size: 1.1rem }
+  .floating { box-shadow: 0 0 0.25rem 0.35rem var(--background) }
+
+  /* The controls come first, so that they're on the first screen. */
+  .steps { order: 1 }
 }

@@ -12,9 +12,10 @@ pub view WatchPanel() {
   live second: night.Time = game.time - game.time % 1000
 
   <div class="stack choice">
-    <div class="headline">
+    <div class="headline vigil">
       <h2 class="figure" role="timer">{night.clock_text(@second)}</h2>
       <Score/>
+      <button autofocus on.click={game.pause()}><Icon name={icons.pause}/>"Pause"</button>
     </div>
     <progress aria-label="The night so far" max={night.length} value={@second}></progress>
   </div>
@@ -27,9 +28,6 @@ pub view WatchPanel() {
   </p>
   <Catches/>
   <Patience/>
-  <div class="row">
-    <button autofocus on.click={game.pause()}><Icon name={icons.pause}/>"Pause"</button>
-  </div>
   if game.phase == :paused { <Pause/> }
 }
 
