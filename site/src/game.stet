@@ -104,12 +104,13 @@ pub fn another_night() {
   next_night()
 }
 
-// Brings on the dusk of the week's next night, if it has one, or else of any night.
+// Brings on the dusk of the week's next night, or of any night if there's no week. A finished week
+// shows the house of its last night, beside its summary.
 pub fn next_night() {
-  (next, patience) = if stay.week is some(week) and not week.is_over() {
-    (week.number, week.day().patience)
-  } else {
-    (tonight.any_number(), usual_patience)
+  (next, patience) = match stay.week {
+    none => (tonight.any_number(), usual_patience)
+    some(week) if week.is_over() => (week.last_night()?.number else week.number, usual_patience)
+    some(week) => (week.number, week.day().patience)
   }
 
   var session = tonight.session

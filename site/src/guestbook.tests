@@ -47,6 +47,7 @@ test "leaving a night fails it, and can lose the week" {
     expect tab.is_visible("Last 3 nights")
   }
 
+  expect standing(tab) == "Night no. 4, Tuesday, 4 catches, 0, 277"
   expect summary(tab) == [
     "The week is lost", "Total: 277", "A new best!", "Your best: 277", "Monday 1 3 277 Passed",
     "Tuesday 2 3 297 Failed", "Tuesday 3 0 0 Left", "Tuesday 4 0 0 {last}",

@@ -4,6 +4,7 @@ import storage
 import ./diary
 import ./game
 import ./snore
+import ./stay
 
 live wanted = storage.slot("sound", true)
 pub live is_on = @wanted.value
@@ -66,6 +67,18 @@ task answer_guesses {
     }
     :false_alarm => play(Note { from: 120.0, to: 50.0, length: 0.35, volume: 0.3, is_raspy: true })
     else => return
+  }
+}
+
+// A tab that only catches up with a win is at dusk, and keeps quiet.
+task sound_the_fanfare {
+  run while stay.has_won and game.phase == :dawn
+
+  for (pitch, delay, length) in [
+    (392.0, 0.4, 0.25), (523.3, 0.55, 0.25), (587.3, 0.7, 0.25), (784.0, 0.85, 0.5),
+    (698.5, 1.25, 0.25), (784.0, 1.4, 1.6), (1046.5, 1.4, 1.6),
+  ] {
+    play(Note { from: pitch, to: pitch, length, volume: 0.12, delay })
   }
 }
 

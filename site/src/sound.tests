@@ -1,4 +1,5 @@
 import test_tabs { BrowserTab, css, open_tab, wait }
+import ./staying { pass_quickly, save_week_at_sunday }
 
 type FakeSpeaker {}
 
@@ -48,4 +49,16 @@ test "after any guesses, there's been a thud for each false alarm and a chime fo
     tab.press_in(each("stove", "alarm clock", "cat"), "enter")
     expect tab.texts(css(".panel h3")) == ["{chimes()} of 9 caught", "{thuds()} of 5 false alarms"]
   }
+}
+
+test "winning the week sounds one fanfare" {
+  set_time_limit(120s)
+  tab = open_tab("/")
+  tab.set_frame_rate(4)
+  save_week_at_sunday(tab)
+  tab.reload()
+  expect times_heard(392.0) == 0
+  pass_quickly(tab, 7)
+  wait(5s)
+  expect times_heard(392.0) == 1
 }

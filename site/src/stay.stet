@@ -10,6 +10,8 @@ pub var week: Week? = none
 // The summary of a finished week stays true, whatever other tabs go on to do.
 pub live is_behind = @week is some(week) and not week.is_over() and @week != guestbook.week
 
+pub live has_won = @week is some(week) and week.is_won()
+
 // At dawn this is the night just played, unless that didn't count. At dusk it's the one before.
 pub live last_night: Night? = @week?.last_night()
 

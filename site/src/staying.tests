@@ -59,7 +59,9 @@ pub fn pass_monday(tab: BrowserTab) {
 }
 
 // The summary's announcement, and then its rows.
-pub fn summary(tab: BrowserTab) -> List<Text> { tab.texts(css(".outcome > *, .summary tbody tr")) }
+pub fn summary(tab: BrowserTab) -> List<Text> {
+  tab.texts(css(".outcome :is(h2, p), .summary tbody tr"))
+}
 
 // What's beside "Stay a week".
 pub fn invitation(tab: BrowserTab) -> List<Text> { tab.texts(css(".invitation > *")) }
@@ -78,4 +80,23 @@ pub fn reach_tuesday() -> BrowserTab {
   pass_monday(tab)
   tab.click("Next night")
   tab
+}
+
+// This also notices if a week that's been saved stops being read. It began on night 9998.
+pub fn save_week_at_sunday(tab: BrowserTab) {
+  tab.store(
+    :local,
+    "week",
+    concat([
+      `{"nights":[{"day":"monday","number":9998,"catches":0,"score":0,"outcome":"left"},`,
+      `{"day":"monday","number":9999,"catches":3,"score":0,"outcome":"woke_him"},`,
+      `{"day":"monday","number":1,"catches":9,"score":891,"outcome":"passed"},`,
+      `{"day":"tuesday","number":2,"catches":4,"score":396,"outcome":"passed"},`,
+      `{"day":"wednesday","number":3,"catches":4,"score":396,"outcome":"passed"},`,
+      `{"day":"thursday","number":4,"catches":5,"score":495,"outcome":"passed"},`,
+      `{"day":"friday","number":5,"catches":5,"score":495,"outcome":"passed"},`,
+      `{"day":"saturday","number":6,"catches":6,"score":594,"outcome":"passed"}],`,
+      `"number":7,"to_beat":0}`,
+    ]).utf8(),
+  )
 }

@@ -61,6 +61,8 @@ pub fn result_of(night: Night) -> Text {
 }
 
 pub fn prospect(week: Week, last: Night) -> Text {
+  if week.is_won() { return "That wins the week!" }
+  if week.is_over() { return "That was your last candle." }
   if last.outcome == :passed { return "Next is {week.day().label}." }
   "A candle went out, and it's {week.day().label} again."
 }

@@ -47,7 +47,7 @@ view Result(week: Week, night: Night) {
   <div class="stack choice">
     <p class="result" class.failed={night.outcome != :passed} role="status">
       <strong>{wording.result_of(night)}</strong>
-      if not week.is_over() and not stay.is_behind { " {wording.prospect(week, night)}" }
+      if not stay.is_behind { " {wording.prospect(week, night)}" }
     </p>
     if week.is_over() {
       <Summary week={week}/>

@@ -5,6 +5,8 @@ import ../furnishings { Furnishing }
 import ../game
 import ../night { Time }
 import ../pointer
+import ../stay
+import ./confetti { Confetti }
 import ./marks { Frames, Tags }
 import ./outdoors { Outdoors }
 import ./paper { Frame, Shapes }
@@ -41,6 +43,7 @@ view Scenery(time: Time, slow_time: Time) {
   live is_awake = game.phase is :dusk | :dawn
 
   <Outdoors time={slow_time}/>
+  if stay.has_won { <Confetti/> }
   <g class="building"><Shapes shapes={@building} breath={game.breath}/></g>
   <Sleeper breath={game.breath} is_awake={@is_awake}/>
   if not @is_awake {

@@ -1,5 +1,6 @@
 // How a week went, once it's won or lost.
 import fields
+import icons { Icon }
 import extra/data_table { column }
 import ../best
 import ../week { Night, Week }
@@ -31,7 +32,8 @@ pub view Summary(week: Week) {
   live table = data_table.table(@lines, line => line.number, @columns)
 
   <section class="summary stack choice" aria-label="The week's summary">
-    <div class="outcome" role="status">
+    <div class="outcome" class.won={week.is_won()} role="status">
+      if week.is_won() { <span class="cup"><Icon name={icons.trophy}/></span> }
       <h2>
         if week.is_won() { "You won the week!" } else { "The week is lost" }
       </h2>

@@ -1,6 +1,8 @@
 import test_tabs { BrowserTab, css }
 import ../playing { figure, open_night }
-import ../staying { fail_at_once, invitation, pass_quickly, start_week, summary }
+import ../staying {
+  fail_at_once, invitation, pass_quickly, result, save_week_at_sunday, start_week, summary,
+}
 
 with test_tabs
 
@@ -33,6 +35,8 @@ test "just the quick catches needed win the week with 3966" {
     "Wednesday 3 4 396 Passed", "Thursday 4 5 495 Passed", "Friday 5 5 495 Passed",
     "Saturday 6 6 594 Passed", "Sunday 7 7 693 Passed",
   ]
+  expect result(tab) == "You passed Sunday, and 693 goes on your total. That wins the week!"
+  expect tab.count(css(".confetti ~ .building")) == 1
   expect figure(tab, "total") == "3966" and not tab.is_visible("Next night")
 
   tab.reload()
@@ -59,7 +63,26 @@ test "a lost week can be my best, but a tie or a lower total isn't a new one" {
 
     lose(tab)
     expect tab.texts(css(".outcome > *")).join(" ") == "The week is lost {announcement}"
+    expect result(tab).ends_with("That was your last candle.") and tab.count(css(".confetti")) == 0
     tab.click("Another night")
     expect invitation(tab) == ["Stay a week", "Your best: 297"] and figure(tab, "day") == ""
+  }
+}
+
+test "the longest week is won on its last candle, and its summary fits the panel" {
+  set_time_limit(120s)
+  tab = open_night()
+  save_week_at_sunday(tab)
+  tab.visit("/")
+  pass_quickly(tab, 7)
+  expect summary(tab)[..8] == [
+    "You won the week!", "Total: 4160", "That includes 200 for 1 candle left.", "A new best!",
+    "Your best: 4160", "Monday 9998 0 0 Left", "Monday 9999 3 0 Failed", "Monday 1 9 891 Passed",
+  ]
+  expect tab.count(css(".summary tbody tr")) == 9
+  for width in [1280, 390] {
+    tab.resize(width, 760)
+    expect tab.bounding_box(css(".summary table")).width <= tab.bounding_box(css(".summary")).width
+    expect not tab.overflows_horizontally(css("html"))
   }
 }
