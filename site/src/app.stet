@@ -1,6 +1,7 @@
 import icons { Icon }
 import widgets/dialog
 import widgets/toasts
+import ./best
 import ./deal { deal }
 import ./diary
 import ./game
@@ -10,6 +11,7 @@ import ./session { Session }
 import ./sound { Oscillators, Speaker }
 import ./stay
 import ./tonight
+import ./week { Week }
 import ./views/ledger { Ledger }
 import ./views/stage { Stage }
 import ./views/dawn { DawnPanel }
@@ -38,6 +40,29 @@ claim before diary.record(sightings) {
 // way in.
 claim never uses diary.record except [game.wake_up]
 claim never uses Storage.set except [diary.record, sound.toggle, guestbook.amend]
+
+// A week's night begins only once that's in the guestbook, and it counts with the play that ended
+// it. One that turns out to have been left stays out of the diary.
+claim before Session.fall_asleep(session) {
+  session.phase != :dusk or stay.put_lights_out returned true
+}
+
+claim before stay.finish(number, round) {
+  Session.wake_up returned true and any tonight.advance(ended) returned _ {
+    ended.phase == :dawn and number == ended.number and identical(round, ended.round)
+  }
+}
+
+claim before diary.record(_) { stay.finish returned true }
+claim never uses Week.finish except [stay.finish]
+
+// From a single night, only "Stay a week" and taking the week up again can change it.
+claim never uses guestbook.amend except [stay.begin, stay.take_up, stay.move_on]
+claim never uses stay.begin except [game.stay_a_week]
+claim never uses stay.take_up except [game.back_to_the_week]
+
+// Only a week that's saved as finished can set a best.
+claim never uses best.record except [guestbook.amend]
 
 // A week is given up only when the player has said yes.
 claim before stay.give_up(_) { dialog.confirm returned true }

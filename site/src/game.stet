@@ -66,7 +66,9 @@ pub fn wake_up() {
   var session = tonight.session
   if not session.wake_up() { return }
   tonight.advance(session)
-  if stay.finish(session.round) { diary.record(report.sightings(session.round, session.time)) }
+  if stay.finish(session.number, session.round) {
+    diary.record(report.sightings(session.round, session.time))
+  }
 }
 
 pub fn stay_a_week() {

@@ -3,6 +3,7 @@
 import json
 import storage
 import ./best
+import ./diary
 import ./week { Week, may_follow }
 
 const key = "week"
@@ -30,6 +31,9 @@ pub fn look_again() {
 pub fn amend(was: Week?, next: Week?) -> Bool {
   proved require may_follow(was, next)
 
+  // app.stet lets this write to storage, but not for the diary's sake.
+  claim never uses diary.saved
+
   look_again()
   if @week != was { return false }
   save(next)
@@ -38,6 +42,9 @@ pub fn amend(was: Week?, next: Week?) -> Bool {
 }
 
 fn save(next: Week?) {
+  proved require may_follow(@week, next)
+  claim before Storage.set(_, written, _) { written == "week" }
+
   @week = next
   @is_unsaved = not Storage.set(:local, key, next.map(week => json.encode(week)))
 

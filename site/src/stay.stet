@@ -20,7 +20,9 @@ pub fn begin(number: Int) -> Bool {
   guestbook.look_again()
   was = copy guestbook.week
   if was is some(last) and not last.is_over() { return false }
-  move_on(was, Week(number, best.total else 0))
+  if not guestbook.amend(was, Week(number, best.total else 0)) { return false }
+  catch_up()
+  true
 }
 
 // Whatever night was being played, here or in another tab, has been left.
@@ -39,31 +41,38 @@ pub fn catch_up() { @week = guestbook.week }
 
 // Returns false if the night is no longer this tab's to play.
 pub fn put_lights_out() -> Bool {
-  was = @week else return true
-  var next = copy was
+  claim if old @week is not none and result { guestbook.amend returned true }
+
+  var next = copy @week else return true
   next.put_lights_out(Random.below(Int.max_value()))
-  move_on(was, next)
+  move_on(next)
 }
 
 // Returns false if the night has already counted as left.
-pub fn finish(round: Round) -> Bool {
-  was = @week else return true
-  var next = copy was
+pub fn finish(number: Int, round: Round) -> Bool {
+  claim if old @week is not none and result { guestbook.amend returned true }
+
+  var next = copy @week else return true
+  if not next.is_mid_night() or number != next.number or round.patience != next.day().patience {
+    panic("the night that ended isn't the week's")
+  }
+
   next.finish(round)
-  move_on(was, next)
+  move_on(next)
 }
 
 // `asked` is the week as it stood when the player was asked. Returns false if it has moved on.
 pub fn give_up(asked: Week) -> Bool {
-  not asked.is_mid_night() and not asked.is_over() and move_on(copy asked, none)
+  @week == asked and not asked.is_mid_night() and not asked.is_over() and move_on(none)
 }
 
 pub fn step_out() { @week = none }
 
-fn move_on(was: Week?, next: Week?) -> Bool {
-  proved require may_follow(was, next)
+// A tab that's on a single night has no week to move on.
+fn move_on(next: Week?) -> Bool {
+  proved require @week is not none and may_follow(@week, next)
 
-  if not guestbook.amend(was, next) { return false }
+  if not guestbook.amend(@week, next) { return false }
   @week = next
   true
 }

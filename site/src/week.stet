@@ -71,9 +71,17 @@ pub fn Week.candles(self) -> Size {
   all_candles - (@nights.size - passes(@nights))
 }
 
-pub fn Week.is_won(self) -> Bool { passes(@nights) == day_count }
+pub fn Week.is_won(self) -> Bool {
+  claim result == (@nights.count(night => night.outcome == :passed) == 7)
 
-pub fn Week.is_over(self) -> Bool { @is_won() or @candles() == 0 }
+  passes(@nights) == day_count
+}
+
+pub fn Week.is_over(self) -> Bool {
+  claim result == (@is_won() or @nights.count(night => night.outcome != :passed) == 3)
+
+  @is_won() or @candles() == 0
+}
 
 pub fn Week.is_mid_night(self) -> Bool { @ticket is not none }
 
@@ -83,6 +91,8 @@ pub fn Week.last_night(self) -> Night? {
 
 // A week that's been won stays at Sunday.
 pub fn Week.day(self) -> Day {
+  claim Int(result) == min(@nights.count(night => night.outcome == :passed), 6)
+
   if @is_won() { :sunday } else { Day.all[passes(@nights)] }
 }
 
@@ -159,6 +169,13 @@ pub spec fn Week.counts_night_of(self, was: Week) -> Bool {
     and @nights[was.nights.size].number == was.number
     and @ticket is none
     and @to_beat == was.to_beat
+}
+
+// No night is played twice in one week.
+pub proof fn never_repeats(week: Week) {
+  claim every i, night in week.nights {
+    night.number != week.number and every j in 0..i { week.nights[j].number != night.number }
+  }
 }
 
 // The only ways in which the saved week may change, where none stands for no week.
