@@ -148,3 +148,9 @@ test "a week is saved again once there's room" {
   tab.reload()
   expect standing(tab) == "Night no. 2, Monday, 3 catches, 2, 0"
 }
+
+test "no other night is shown on the way back to a week" {
+  tab = start_week()
+  always(() => not tab.is_visible("Back to the week"), () => tab.reload())
+  expect standing(tab) == "Night no. 1, Monday, 3 catches, 3, 0"
+}

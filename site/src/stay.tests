@@ -106,3 +106,9 @@ test "a single night after the week has the snorer that I chose, and five false 
   tab.click("Lights out")
   expect tab.texts(css(".panel h3")) == ["0 of 9 caught", "0 of 5 false alarms"]
 }
+
+test "random play doesn't break a week" {
+  set_time_limit(180s)
+  tab = start_week()
+  tab.run_random_steps(40)
+}
