@@ -12,8 +12,8 @@ It's written in Stet, whose pages are experimental. It has only been tried in Ch
 ## Playing
 
 - **At dusk,** study the house for as long as you like, choose how hard he snores, and put the lights out.
-- **At night,** which lasts 96 seconds, click whatever seems different, or go back from the Pause button with Shift+Tab and press Enter. A click counts for the furnishing that you pressed, even if a snore carries it off before you let go. The box that a furnishing filled at dusk counts for it too, and rides on the snore, though nothing shows that it's there. Other bare wall is no guess. On a touch screen you can pinch or use the buttons to zoom in. Clicking a furnishing that hasn't begun to change is a false alarm, and five of those wake him and end the night. A pause hides the furnishings, and lets you skip to dawn.
-- **At dawn,** the night replays in one second with the house at rest, and a slider shows any moment of it. Each change has a frame, and a tag with your time. Charts compare your times by size and by floor, for tonight or for your last ten nights, which the browser keeps. A table shows every change.
+- **At night,** which lasts 96 seconds, click whatever seems different, or go back from the Pause button with Shift+Tab and press Enter. A click counts for the furnishing that you pressed, even if a snore carries it off before you let go. The box that a furnishing filled at dusk counts for it too, and rides on the snore, though nothing shows that it's there. Other bare wall is no guess. On a touch screen you can pinch or use the buttons to zoom in. Clicking a furnishing that hasn't begun to change is a false alarm, and on a single night five of those wake him and end it. A pause hides the furnishings, and lets you skip to dawn.
+- **At dawn,** the night replays in one second with the house at rest, and a slider shows any moment of it. Each change has a frame, and a tag with your time. Charts compare your times by size and by floor, for tonight or for your last ten nights, which the browser keeps. A table shows every change, and its points.
 - **If the night ends early,** a change that no guess could yet have caught is "Not begun". It isn't a miss, and it's in no chart. The headline still counts out of nine, and the replay shows the whole night. A night in which nothing began is still one of your last ten, and nights that were saved with nine changes keep them all.
 
 Each night has a number, and an address such as `/?night=12` always gives the same one. If your device asks for less motion, the page starts with the gentlest snorer, and the replay waits to be asked for.
@@ -61,6 +61,16 @@ If your device asks for less motion, he's a Whiffler all week.
 - An empty night takes one of the last ten places, a neighbor's sliver counts for the neighbor, and "Began at" is given for a change that hadn't begun.
 - At 390 by 760, Pause, the choice of snorer, "Stay a week", the goal and the score show without scrolling.
 
+## Decided here, for the owner to overrule
+
+- If a save fails in the middle of a week, the older copy is removed too, since a reload would bring back a night that's been played. The page says that the week now lasts until it closes, and saves it again if room comes free.
+- A tab at dusk catches up by itself, once no night is being played elsewhere. Any other tab that's behind says so. If it's mid-night it may play on, but that night counts for nothing.
+- "Back to the week" takes the week up, so it's leaving if another tab is mid-night. A tab that's behind warns of that, and a single night doesn't.
+- "Another night" leaves a link's address behind, as it always has, so a reload after that resumes the week.
+- A week's summary shows at its last dawn, or when you come back from leaving its last night. After that, a reload gives a single night.
+- A first week that totals 0 is your best, but isn't hailed as a new one. A damaged week doesn't take your best with it.
+- On a phone, the three steps at dusk come after the buttons, and a week's figures take the title's place.
+
 ## How the brief was read
 
 - "Changes never overlap" is taken to be about space. Several run at once: they start 4.5 seconds apart, and each takes 48. One change's marks at dawn mustn't hide another either.
@@ -75,10 +85,10 @@ A furnishing is a stack of solid polygons, and the rules judge those. The files 
 
 Proved (round.stet, session.stet, tonight.stet, app.stet):
 
-- Until dawn, no step of the game alters the night's number, its list or an earlier catch, or turns the clock back. Another night can begin only at dawn. That covers steps that are added later, and one that would put back an earlier copy of the session.
+- From "Lights out" until dawn, no step of the game alters the night's number, its list, how many false alarms wake him or an earlier catch, or turns the clock back. Another night can begin only at dusk or dawn. That covers steps that are added later, and one that would put back an earlier copy of the session.
 - A guess is a catch exactly when the night is running, and that change has begun and hasn't been caught. A guess at a furnishing whose drawing differs from dusk's is never a false alarm.
 - Time passes and guesses count only while the night is running, and not in a pause.
-- Guesses stop counting once the time is up, everything is caught, or there have been five false alarms. A night can't end twice.
+- Guesses stop counting once the time is up, everything is caught, or false alarms have woken him. A night can't end twice.
 
 Where that stops: no claim can say that `advance` stays the only function in tonight.stet to set the session.
 
@@ -129,7 +139,34 @@ People send links to each other, so no night's house or list may change. It's pr
 
 ### Saved nights change only when a night ends
 
-It's proved (app.stet) that a night is recorded only just after it has ended, and with its own figures. The compiler checks that nothing else writes to the browser's storage, apart from the sound's switch. It's only tested that the switch saves just its own setting, that a night is recorded once, and that recording it keeps the nine before.
+It's proved (app.stet) that a night is recorded only just after it has ended, and with its own figures. The compiler checks that nothing else writes to the browser's storage, apart from the sound's switch and the function that saves the week and the best total. It's only tested that the switch and the best total save just their own values, that a night is recorded once, and that recording it keeps the nine before.
+
+### The score
+
+It's proved (score.stet) that a catch earns 100 less its whole seconds, once its time is rounded to a tenth, and that a night scores its catches' points less 25 for each false alarm, or 0 if that's negative. It's tested, at every millisecond of a night, that those are the seconds that the table prints.
+
+### Each night of a week counts exactly once
+
+Proved (week.stet, guestbook.stet, stay.stet, app.stet):
+
+- The saved week can change in only four ways. A new one begins when none is under way. At dusk, the lights go out, or it's given up. Once the lights are out, that night is added to the end of its list, and the earlier ones stay as they were. A tab that has fallen behind is held to this too.
+- No night's number comes twice in a week, and each follows the one before.
+- A week's night begins only after its "Lights out" has been accepted. It's scored only as it ends, from its own play, and reaches your last ten nights only if the week took it.
+- A night is passed exactly when it has its day's catches, and fewer false alarms than wake him. A left night has no catches or score, and costs a candle.
+- The day is set by the nights passed, and the candles by the others. The total is the passed nights' scores, plus 200 a candle if seven were passed.
+- A tab that's on a single night can change the week only by "Stay a week" or by taking the week up.
+- A week is given up only after a yes, and only a finished week can set a best.
+
+It's checked on every call that the night that ends has the week's number, and its day's limit on false alarms.
+
+Only tested:
+
+- The table of days, the snorer, and that the page shows these figures. The ticket's eight cases are all tests.
+- That a reload, the plain address or "Back to the week" takes the week up, and that a link doesn't.
+- That a week reads back as it was saved, that a damaged one is dropped, and what happens when storage is full.
+- That tabs catch up or say that they're behind, and that the best is the highest total.
+
+Where that stops: the browser's storage is trusted. One that's killed outright can lose its last minute of saves, and a saved week can be edited by hand into another that could have been played. A browser has no lock on it either, so if two tabs save within a few milliseconds, the later save stands and the other tab falls behind.
 
 ### The morning's figures
 
@@ -137,7 +174,7 @@ It's proved (round.stet, report.stet) that a change is missed exactly when it ha
 
 ### The rest
 
-Everything else is only tested: that a night has its nine changes and tells their stories truly, the snore, how the charts and the table are drawn, the slider, the layout on a phone, and the defaults for less motion. The page's figures are compared with ones worked out by hand for nights 1 and 2027. The tests check that each catch and false alarm makes its sound, but nobody has listened to them. Showing a link that the browser won't copy has only been tried by hand.
+Everything else is only tested: that a night has its nine changes and tells their stories truly, the snore, how the charts and the table are drawn, the slider, the layout on a phone, and the defaults for less motion. The page's figures are compared with ones worked out by hand for nights 1 and 2027. The tests check that each catch and false alarm makes its sound, and a win its fanfare, but nobody has listened to them. Showing a link that the browser won't copy has only been tried by hand.
 
 ## The code
 
@@ -145,9 +182,11 @@ Everything else is only tested: that a night has its nine changes and tells thei
 |-|-|
 | drawing, difference, change, plan, round, session | The rules, which know nothing of cottages or pages |
 | furnishings, rooms, look, art/ | The cottage's contents. Adding a furnishing or redrawing one would change the nights that links lead to, so don't |
+| score, days, week | The rules of the score and of a week |
 | deal, twists | Making up a night, by proposing changes to the rules |
 | snore, report, tags | The bending of the house, the morning's figures, and where its tags go |
 | tonight, game, pointer, replay, diary, sound | The page's state |
+| stay, guestbook, best | This tab's week, the one that the browser keeps, and the best total |
 | app, views/ | What it shows |
 
-It uses Stet's look, icons, dialog, tabs, toasts and data_table. It uses zoomable only on touch screens, since with a mouse the house is large enough, and a double click shouldn't zoom it. It leaves out tooltips, since every control but the speaker has words, and shortcuts, since the few commands are all buttons in plain view. Stet has no part for charts here, so those are drawn by hand.
+It uses Stet's look, icons, dialog, tabs, toasts and data_table. It uses zoomable only on touch screens, since with a mouse the house is large enough, and a double click shouldn't zoom it. It leaves out tooltips, since every control but the speaker has words, and shortcuts, since the few commands are all buttons in plain view. The week is saved without storage.slot, which would leave an outdated copy behind when a save fails. Stet has no part for charts here, so those are drawn by hand.
