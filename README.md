@@ -149,7 +149,7 @@ It's proved (score.stet) that a catch earns 100 less its whole seconds, once its
 
 Proved (week.stet, guestbook.stet, stay.stet, app.stet):
 
-- The saved week can change in only four ways. A new one begins when none is under way. At dusk, the lights go out, or it's given up. Once the lights are out, that night is added to the end of its list, and the earlier ones stay as they were. A tab that has fallen behind is held to this too.
+- The saved week can change in only four ways. A new one begins when none is under way. At dusk, the lights go out, or it's given up. Once the lights are out, that night is added to the end of its list, and the earlier ones stay as they were.
 - No night's number comes twice in a week, and each follows the one before.
 - A week's night begins only after its "Lights out" has been accepted. It's scored only as it ends, from its own play, and reaches your last ten nights only if the week took it.
 - A night is passed exactly when it has its day's catches, and fewer false alarms than wake him. A left night has no catches or score, and costs a candle.
@@ -164,6 +164,7 @@ Only tested:
 - The table of days, the snorer, and that the page shows these figures. The ticket's eight cases are all tests.
 - That a reload, the plain address or "Back to the week" takes the week up, and that a link doesn't.
 - That a week reads back as it was saved, that a damaged one is dropped, and what happens when storage is full.
+- That a tab looks at the browser's copy before each change, and so alters nothing if it's behind.
 - That tabs catch up or say that they're behind, and that the best is the highest total.
 
 Where that stops: the browser's storage is trusted. One that's killed outright can lose its last minute of saves, and a saved week can be edited by hand into another that could have been played. A browser has no lock on it either, so if two tabs save within a few milliseconds, the later save stands and the other tab falls behind.

@@ -65,7 +65,7 @@ claim never uses stay.take_up except [game.back_to_the_week]
 claim never uses best.record except [guestbook.amend]
 
 // A week is given up only when the player has said yes.
-claim before stay.give_up(_) { dialog.confirm returned true }
+claim before guestbook.amend(_, next) { next is not none or dialog.confirm returned true }
 
 // Nothing can take back a plain toast, so one could stay over the house when the night begins.
 claim never uses toasts.show

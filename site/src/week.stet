@@ -101,10 +101,8 @@ pub fn Week.bonus(self) -> Size {
 }
 
 pub fn Week.total(self) -> Size {
-  spec passed = @nights.filter(night => night.outcome == :passed)
-  spec candles = 3 - (@nights.size - passed.size)
-  claim result
-    == passed.sum(night => night.score) + (if passed.size == 7 { 200 * candles } else { 0 })
+  spec earned = @nights.filter(night => night.outcome == :passed).sum(night => night.score)
+  claim result == earned + (if @is_won() { 200 * @candles() } else { 0 })
 
   @nights.filter(night => night.outcome == :passed).sum(night => night.score) + @bonus()
 }
