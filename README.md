@@ -44,7 +44,16 @@ If your device asks for less motion, he's a Whiffler all week.
 - **Leaving** between "Lights out" and dawn fails that night as "Left", with no catches or score, and it stays out of your last ten. Reloading, closing and taking up the week in another tab are all leaving.
 - **A tab that has fallen behind** never alters the week. It catches up, or says so and offers "Back to the week".
 - **"Give up the week",** at dusk, asks first, and sets no best.
-- **A link always gives a single night,** which offers "Back to the week" while one is under way.
+- **A night's link always gives a single night,** which offers "Back to the week" while one is under way.
+
+### Daring a friend to a week
+
+A week's summary, won or lost, offers "Dare a friend to this week". It copies a link such as `/?week=12&beat=3966`, with the number of the week's first night and your total, or shows the link if it can't be copied.
+
+- **The link** goes straight to Monday's dusk on that night. From there it's a week like any other, which the browser keeps and which can set a best.
+- **"To beat"** shows beside the day and the goal. The summary says whether the total beat the dare, tied it or fell short, and by how much. The dare ends with that week, and daring someone onward sends the new total.
+- **`week`** takes the same numbers as a night's link. Anything else there is ignored, along with `beat`. An address that also has `night` gives that single night.
+- **`beat`** is a whole number from 0 to 9999. If it's missing or anything else, the week has nothing to beat.
 
 ## Rules that the owner has settled
 
@@ -59,10 +68,7 @@ If your device asks for less motion, he's a Whiffler all week.
 - A week's total is always its passed nights' scores, plus a winner's bonus.
 - Playing a single night never changes your week. A link can spoil a coming night.
 - An empty night takes one of the last ten places, a neighbor's sliver counts for the neighbor, and "Began at" is given for a change that hadn't begun.
-- At 390 by 760, Pause, the choice of snorer, "Stay a week", the goal and the score show without scrolling.
-
-## Decided here, for the owner to overrule
-
+- At 390 by 760, Pause, the choice of snorer, "Stay a week", the goal, "To beat" and the score show without scrolling.
 - If a save fails in the middle of a week, the older copy is removed too, since a reload would bring back a night that's been played. The page says that the week now lasts until it closes, and saves it again if room comes free.
 - A tab at dusk catches up by itself, once no night is being played elsewhere. Any other tab that's behind says so. If it's mid-night it may play on, but that night counts for nothing.
 - "Back to the week" takes the week up, so it's leaving if another tab is mid-night. A tab that's behind warns of that, and a single night doesn't.
@@ -70,6 +76,15 @@ If your device asks for less motion, he's a Whiffler all week.
 - A week's summary shows at its last dawn, or when you come back from leaving its last night. After that, a reload gives a single night.
 - A first week that totals 0 is your best, but isn't hailed as a new one. A damaged week doesn't take your best with it.
 - On a phone, the three steps at dusk come after the buttons, and a week's figures take the title's place.
+- A friend's week begins on the night that yours did, with exactly your total to beat.
+- A dare adds nothing to a score, a total or a best, and takes nothing away.
+
+## Decided here, for the owner to overrule
+
+- The ticket doesn't say what a dare does to a week that's under way, and a week is only given up after a yes. So the link then shows the dare and alters nothing, until you choose "Take the dare", which asks first, or "Back to the week". That goes for a dare that you're partway through, too, unless its first night has yet to begin.
+- If a night of that week has begun, either choice is leaving it, and the page warns of that. If that takes the last candle, the week is lost and not given up, so it can set a best.
+- Like "Another night", starting a dare leaves its address behind, so a reload resumes the week and doesn't start it again.
+- A `night` that isn't a number still outranks `week`, and gives a single night at random.
 
 ## How the brief was read
 
