@@ -33,7 +33,7 @@ pub type Week {
   // can take another's night for its own.
   pub readonly ticket: Int?,
   // The player's best total when the week began.
-  pub readonly to_beat: Size,
+  pub readonly earlier_best: Size,
 }
   claim passes(@nights) <= day_count and @nights.size - passes(@nights) <= all_candles
   claim passes(@nights) < day_count or @nights.size - passes(@nights) < all_candles
@@ -48,7 +48,10 @@ pub type Week {
   claim @ticket is none
     or (passes(@nights) < day_count and @nights.size - passes(@nights) < all_candles)
 
-pub Week is Json { is_saved = true }
+pub Week is Json {
+  is_saved = true
+  earlier_best as "to_beat"
+}
 
 fn passes(nights: [Night]) -> Size { nights.count(night => night.outcome == :passed) }
 
@@ -58,11 +61,11 @@ fn number_after(number: Int) -> Int {
   if 1 <= number < last_number { number + 1 } else { 1 }
 }
 
-pub fn Week.new(number: Int, to_beat: Size) -> Week {
+pub fn Week.new(number: Int, earlier_best: Size) -> Week {
   claim result.nights.is_empty() and result.ticket is none
-  claim result.number == number and result.to_beat == to_beat
+  claim result.number == number and result.earlier_best == earlier_best
 
-  Week { nights: [], number, ticket: none, to_beat }
+  Week { nights: [], number, ticket: none, earlier_best }
 }
 
 pub fn Week.candles(self) -> Size {
@@ -107,7 +110,7 @@ pub fn Week.total(self) -> Size {
   @nights.filter(night => night.outcome == :passed).sum(night => night.score) + @bonus()
 }
 
-pub fn Week.is_new_best(self) -> Bool { @is_over() and @total() > @to_beat }
+pub fn Week.is_new_best(self) -> Bool { @is_over() and @total() > @earlier_best }
 
 pub fn Week.put_lights_out(edit self, ticket: Int) {
   require not @is_over() and not @is_mid_night()
@@ -166,7 +169,7 @@ pub spec fn Week.counts_night_of(self, was: Week) -> Bool {
     and @nights[..was.nights.size] == was.nights
     and @nights[was.nights.size].number == was.number
     and @ticket is none
-    and @to_beat == was.to_beat
+    and @earlier_best == was.earlier_best
 }
 
 // No night is played twice in one week.
