@@ -11,6 +11,9 @@ pub const candle_bonus = 200
 const day_count = 7
 const change_count = 9
 
+// A total that a friend has dared the player to beat.
+pub type Target = Int where 0 <= it <= 9999
+
 pub type Outcome = passed | too_few | woke_him | left
 pub Outcome is Json
 
@@ -34,6 +37,7 @@ pub type Week {
   pub readonly ticket: Int?,
   // The player's best total when the week began.
   pub readonly earlier_best: Size,
+  pub readonly target: Target? = none,
 }
   claim passes(@nights) <= day_count and @nights.size - passes(@nights) <= all_candles
   claim passes(@nights) < day_count or @nights.size - passes(@nights) < all_candles
@@ -61,11 +65,11 @@ fn number_after(number: Int) -> Int {
   if 1 <= number < last_number { number + 1 } else { 1 }
 }
 
-pub fn Week.new(number: Int, earlier_best: Size) -> Week {
+pub fn Week.new(number: Int, earlier_best: Size, target: Target? = none) -> Week {
   claim result.nights.is_empty() and result.ticket is none
-  claim result.number == number and result.earlier_best == earlier_best
+  claim result.number == number and result.earlier_best == earlier_best and result.target == target
 
-  Week { nights: [], number, ticket: none, earlier_best }
+  Week { nights: [], number, ticket: none, earlier_best, target }
 }
 
 pub fn Week.candles(self) -> Size {
@@ -87,6 +91,8 @@ pub fn Week.is_over(self) -> Bool {
 }
 
 pub fn Week.is_mid_night(self) -> Bool { @ticket is not none }
+
+pub fn Week.first_night(self) -> Int { @nights.first()?.number else @number }
 
 pub fn Week.last_night(self) -> Night? {
   if @is_mid_night() { none } else { @nights.last() }
@@ -111,6 +117,13 @@ pub fn Week.total(self) -> Size {
 }
 
 pub fn Week.is_new_best(self) -> Bool { @is_over() and @total() > @earlier_best }
+
+// How far the total is above the target, or none if there's nothing to beat.
+pub fn Week.margin(self) -> Int? {
+  claim if @target is some(target) { result == @total() - target } else { result is none }
+
+  Int(@total()) - (try @target)
+}
 
 pub fn Week.put_lights_out(edit self, ticket: Int) {
   require not @is_over() and not @is_mid_night()
@@ -170,6 +183,7 @@ pub spec fn Week.counts_night_of(self, was: Week) -> Bool {
     and @nights[was.nights.size].number == was.number
     and @ticket is none
     and @earlier_best == was.earlier_best
+    and @target == was.target
 }
 
 // No night is played twice in one week.

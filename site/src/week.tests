@@ -1,4 +1,5 @@
 import json
+import ./dare { query_for }
 import ./plan { Plan }
 import ./samples { accepted, square }
 
@@ -47,9 +48,10 @@ fn Model.play(edit self, catches: Int, alarms: Int) {
 
 test "a week agrees with a plain model, and reads back as it was saved" (
   first: Int,
+  target: Target?,
   steps: [Step; 9],
 ) {
-  var week = Week(first, 0), model = Model { number: first }
+  var week = Week(first, 0, target), model = Model { number: first }
   for step in steps {
     if week.is_over() { break }
     expect Int(week.day()) == model.day
@@ -73,6 +75,8 @@ test "a week agrees with a plain model, and reads back as it was saved" (
       == (model.number, model.candles, model.total)
     expect week.is_won() == (model.day == 7)
     expect week.is_over() == (model.day == 7 or model.candles == 0)
+    expect week.margin() == target.map(figure => model.total - figure)
+    expect query_for(week) == "week={first}&beat={model.total}"
     expect json.try_decode<Week>(json.encode(week)) == week
   }
 
@@ -110,7 +114,7 @@ test "a winner gets 200 for each candle left, and a tie isn't a new best" {
 expect [1, 9998, 9999, 10_000, 0, -3, Int.max_value()].map(number_after) == [2, 9999, 1, 1, 1, 1, 1]
 
 test "a saved week that couldn't have been played isn't read" {
-  var week = Week(1, 0)
+  var week = Week(1, 0, target: 277)
   week.play(3)
   week.play(3)
   (right, wrong) = each(
@@ -121,7 +125,13 @@ test "a saved week that couldn't have been played isn't read" {
     (`"catches":3`, `"catches":10`),
     (`"too_few"`, `"passed"`),
     (`"too_few"`, `"left"`),
+    (`"target":277`, `"target":10000`),
     (`"nights"`, `"knights"`),
   )
   expect json.try_decode<Week>(json.encode(week).replace(right, wrong)) is none
+}
+
+test "a week that was saved before there were dares has nothing to beat" {
+  expect json.try_decode<Week>(`{"nights":[],"number":7,"to_beat":500}`)
+    == Week(7, 500, target: none)
 }
