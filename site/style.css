@@ -55,6 +55,11 @@ h3 { font: 600 1rem var(--font-sans) }
 .score dd { color: var(--caught); font-size: 1.6rem; line-height: 1.1 }
 .standing dd { font-size: 1.05rem; white-space: nowrap }
 .standing { gap: 0.25rem; padding: 0.5rem 0.6rem; border-radius: var(--radius); background: var(--card) }
+
+/* A dare's figure shares the row, so that it pushes nothing off a phone's first screen. */
+.standing:has(#target) { flex-wrap: wrap }
+.standing:has(#target) dd { font-size: 0.9rem }
+
 .result strong, .reached { color: var(--caught) }
 .result.failed strong { color: var(--missed) }
 .reached { font-size: 0.8rem }

@@ -56,9 +56,9 @@ claim before stay.finish(number, round) {
 claim before diary.record(_) { stay.finish returned true }
 claim never uses Week.finish except [stay.finish]
 
-// From a single night, only "Stay a week" and taking the week up again can change it.
+// From a single night, only "Stay a week", a dare and taking the week up again can change it.
 claim never uses guestbook.amend except [stay.begin, stay.take_up, stay.move_on]
-claim never uses stay.begin except [game.stay_a_week]
+claim never uses stay.begin except [game.stay_a_week, game.begin_dare]
 claim never uses stay.take_up except [game.back_to_the_week]
 
 // Only a week that's saved as finished can set a best.

@@ -1,6 +1,8 @@
 // The state of the game, from dusk to dawn.
 import router
 import widgets/dialog
+import ./address
+import ./dare { Dare }
 import ./deal { deal }
 import ./diary
 import ./guestbook
@@ -75,6 +77,10 @@ pub fn stay_a_week() {
   if stay.begin(@number) { next_night() }
 }
 
+fn begin_dare(dare: Dare) {
+  if stay.begin(dare.first_night, dare.target) { next_night() }
+}
+
 pub fn back_to_the_week() {
   // A tab that has fallen behind may still be playing.
   wake_up()
@@ -96,9 +102,13 @@ pub action give_up_the_week() {
   if is_sure and stay.give_up(asked) { next_night() }
 }
 
-// A link gives a single night, and leaves the week alone.
-task resume_the_week {
-  if router.query("night") is none and guestbook.has_week_under_way { back_to_the_week() }
+// A night's link gives a single night, and leaves the week alone.
+task follow_the_address {
+  if address.asked_dare() is some(dare) {
+    begin_dare(dare)
+  } else if not address.names_a_night() and guestbook.has_week_under_way {
+    back_to_the_week()
+  }
 }
 
 pub fn another_night() {
@@ -121,7 +131,7 @@ pub fn next_night() {
   @last_outcome = none
   @wants_stillness = prefers_stillness()
 
-  // Otherwise a reload would bring back the night that a link had asked for.
+  // Otherwise a reload would bring back the night or the week that a link had asked for.
   router.replace("/")
 }
 

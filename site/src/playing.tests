@@ -12,12 +12,14 @@
 import test_tabs { BrowserTab, css, open_blank_tab, open_tab, wait }
 
 // Sound would move a test to Chromium, which is slower than the simulated browser.
-pub fn open_night(number: Int = 1) -> BrowserTab {
-  tab = open_tab("/?night={number}")
+pub fn open_address(address: Str) -> BrowserTab {
+  tab = open_tab(address)
   if tab.is_visible("Mute") { tab.click("Mute") }
   tab.set_frame_rate(5)
   tab
 }
+
+pub fn open_night(number: Int = 1) -> BrowserTab { open_address("/?night={number}") }
 
 pub fn open_on_phone(number: Int = 1) -> BrowserTab {
   tab = open_blank_tab()

@@ -2,7 +2,7 @@
 import ./best
 import ./guestbook
 import ./round { Round }
-import ./week { Night, Week, may_follow }
+import ./week { Night, Target, Week, may_follow }
 
 // It's as this tab last knew it, and is none on a single night.
 pub var week: Week? = none
@@ -16,11 +16,11 @@ pub live has_won = @week is some(week) and week.is_won()
 pub live last_night: Night? = @week?.last_night()
 
 // Returns false if there's a week under way already.
-pub fn begin(number: Int) -> Bool {
+pub fn begin(number: Int, target: Target? = none) -> Bool {
   guestbook.look_again()
   was = copy guestbook.week
   if was is some(last) and not last.is_over() { return false }
-  if not guestbook.amend(was, Week(number, best.total else 0)) { return false }
+  if not guestbook.amend(was, Week(number, best.total else 0, target)) { return false }
   catch_up()
   true
 }

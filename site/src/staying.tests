@@ -20,10 +20,11 @@ pub fn start_week(number: Int = 1) -> BrowserTab {
   tab
 }
 
-// The night's number, the day, the goal, the candles and the total.
+// The night's number, the day, the goal, the candles, the total and any total to beat.
 pub fn standing(tab: BrowserTab) -> Text {
   figures = ["day", "goal", "candles", "total"].map(name => figure(tab, name))
-  (tab.texts(css(".eyebrow")) + figures).join(", ")
+  dared = tab.texts(css("#target")).map(target => "{target} to beat")
+  (tab.texts(css(".eyebrow")) + figures + dared).join(", ")
 }
 
 pub fn result(tab: BrowserTab) -> Text { tab.texts(css(".result")).join(" and ") }
@@ -47,6 +48,15 @@ pub fn fail_at_once(tab: BrowserTab) {
   skip_to_dawn(tab)
 }
 
+pub fn lose(tab: BrowserTab) {
+  for _ in 0..2 {
+    fail_at_once(tab)
+    tab.click("Next night")
+  }
+
+  fail_at_once(tab)
+}
+
 // The ticket's second case, which ends at Monday's dawn.
 pub fn pass_monday(tab: BrowserTab) {
   tab.click("Lights out")
@@ -62,6 +72,9 @@ pub fn pass_monday(tab: BrowserTab) {
 pub fn summary(tab: BrowserTab) -> List<Text> {
   tab.texts(css(".outcome :is(h2, p), .summary tbody tr"))
 }
+
+// How the summary compares the total with a dare.
+pub fn verdict(tab: BrowserTab) -> List<Text> { tab.texts(css(".margin")) }
 
 // What's beside "Stay a week".
 pub fn invitation(tab: BrowserTab) -> List<Text> { tab.texts(css(".invitation > *")) }

@@ -1,12 +1,11 @@
 // Holds the one session. A type's claims don't stop its var from being given an earlier copy, so
 // every step of the game has to come through `advance`. Nothing else belongs in this file.
-import router
+import ./address
 import ./deal { deal }
 import ./night
 import ./session { Session }
 
-// An address such as "?night=12" asks for a particular night.
-var held = first_session(router.query("night")?.to_int() else any_number())
+var held = first_session(address.asked_number() else any_number())
 
 pub live session = @held
 

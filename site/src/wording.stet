@@ -67,6 +67,12 @@ pub fn prospect(week: Week, last: Night) -> Text {
   "A candle went out, and it's {week.day().label} again."
 }
 
+pub fn margin_text(margin: Int) -> Text {
+  if margin > 0 { return "You beat the dare by {margin}!" }
+  if margin < 0 { return "You fell short of the dare by {-margin}." }
+  "You tied the dare."
+}
+
 pub table outcome_text(outcome: Outcome) -> Str {
   :passed               => "Passed"
   :too_few or :woke_him => "Failed"

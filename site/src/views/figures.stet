@@ -35,6 +35,7 @@ view Figures(week: Week, day: Day) {
       </dd>
     </div>
     <div><dt>"Total"</dt><dd id="total">"{week.total()}"</dd></div>
+    if week.target is some(target) { <div><dt>"To beat"</dt><dd id="target">"{target}"</dd></div> }
   </dl>
 }
 

@@ -37,7 +37,10 @@ pub view Summary(week: Week) {
       <h2>
         if week.is_won() { "You won the week!" } else { "The week is lost" }
       </h2>
-      <p class="final-total"><span class="sr-only">"Total: "</span>"{week.total()}"</p>
+      <div class="reckoning">
+        <p class="final-total"><span class="sr-only">"Total: "</span>"{week.total()}"</p>
+        if week.margin() is some(margin) { <p class="margin">{wording.margin_text(margin)}</p> }
+      </div>
       if week.is_won() {
         <p>
           "That includes {week.bonus()} for {week.candles().with_noun("candle", "candles")} left."

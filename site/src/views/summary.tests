@@ -1,19 +1,10 @@
-import test_tabs { BrowserTab, css }
+import test_tabs { css }
 import ../playing { figure, open_night }
 import ../staying {
-  fail_at_once, invitation, pass_quickly, result, save_week_at_sunday, start_week, summary,
+  invitation, lose, pass_quickly, result, save_week_at_sunday, start_week, summary,
 }
 
 with test_tabs
-
-fn lose(tab: BrowserTab) {
-  for _ in 0..2 {
-    fail_at_once(tab)
-    tab.click("Next night")
-  }
-
-  fail_at_once(tab)
-}
 
 test "just the quick catches needed win the week with 3966" {
   set_time_limit(300s)
