@@ -96,7 +96,7 @@ pub fn reach_tuesday() -> BrowserTab {
 }
 
 // This also notices if a week that's been saved stops being read. It began on night 9998.
-pub fn save_week_at_sunday(tab: BrowserTab) {
+pub fn save_week_at_sunday(tab: BrowserTab, target: Int? = none) {
   tab.store(
     :local,
     "week",
@@ -109,7 +109,8 @@ pub fn save_week_at_sunday(tab: BrowserTab) {
       `{"day":"thursday","number":4,"catches":5,"score":495,"outcome":"passed"},`,
       `{"day":"friday","number":5,"catches":5,"score":495,"outcome":"passed"},`,
       `{"day":"saturday","number":6,"catches":6,"score":594,"outcome":"passed"}],`,
-      `"number":7,"to_beat":0}`,
+      `"number":7,"to_beat":0`,
+      if target is some(figure) { ",\"target\":{figure}}" } else { "}" },
     ]).utf8(),
   )
 }

@@ -1,8 +1,6 @@
 // The panel in the morning.
-import browser
 import icons { Icon }
 import widgets/tabs
-import widgets/toasts
 import ../change { Change }
 import ../diary
 import ../game
@@ -12,15 +10,13 @@ import ../stay
 import ../week { Night, Week }
 import ../wording
 import ./comparison { Comparison }
+import ./daring { DareToNight, UncopiedLink }
 import ./figures { Score }
 import ./notices { BackToTheWeek }
 import ./paper { Thumbnail }
 import ./summary { Summary }
 
 type Span = tonight | lately
-
-// The link to this night, if the browser wouldn't copy it.
-var uncopied_link: Text? = none
 
 pub view DawnPanel() {
   <div class="headline" role="status">
@@ -72,41 +68,14 @@ view WhatNext() {
       <AnotherNight/>
       if guestbook.has_week_under_way { <BackToTheWeek/> }
     }
-    if @uncopied_link is some(link) {
-      <p class="link" role="alert">"Send them this link: {link}"</p>
-    }
+    <UncopiedLink subject={:night}/>
     <div class="row extras">
       <button class="ghost small" on.click={Window.scroll_to("ledger")}>
         <Icon name={icons.arrow_down}/>"Every change"
       </button>
-      <button class="ghost small" on.click={copy_link()}>
-        <Icon name={icons.link}/>"Dare a friend"
-      </button>
+      <DareToNight/>
     </div>
   </div>
-}
-
-// Its toast goes when it's stopped, so there's never more than one.
-action copy_link() {
-  restart if running
-
-  link = "{window.location.origin}{window.location.pathname}?night={game.number}"
-  @uncopied_link = if await Clipboard.write(link) { none } else { link }
-  if @uncopied_link is none {
-    _ = await toasts.show_with_button(
-      "Copied a link to this night.",
-      "OK",
-      kind: :success,
-      duration: 5s,
-    )
-  }
-}
-
-task forget_the_link {
-  run while game.phase != :dawn
-
-  copy_link.stop()
-  @uncopied_link = none
 }
 
 view Comparisons() {

@@ -5,6 +5,7 @@ import extra/data_table { column }
 import ../best
 import ../week { Night, Week }
 import ../wording
+import ./daring { DareToWeek }
 
 pub data Line { day: Text, number: Text, catches: Int, score: Int, result: Text }
 
@@ -50,6 +51,7 @@ pub view Summary(week: Week) {
       <Best/>
     </div>
     <data_table.Table table={@table} label="The week's nights" cards={false}/>
+    <DareToWeek week={week}/>
   </section>
 }
 
