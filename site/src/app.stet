@@ -57,15 +57,17 @@ claim before diary.record(_) { stay.finish returned true }
 claim never uses Week.finish except [stay.finish]
 
 // From a single night, only "Stay a week", a dare and taking the week up again can change it.
-claim never uses guestbook.amend except [stay.begin, stay.take_up, stay.move_on]
+claim never uses guestbook.amend except [stay.begin, stay.take_up, stay.make_way, stay.move_on]
 claim never uses stay.begin except [game.stay_a_week, game.begin_dare]
 claim never uses stay.take_up except [game.back_to_the_week]
+claim never uses stay.make_way except [game.take_the_dare]
 
 // Only a week that's saved as finished can set a best.
 claim never uses best.record except [guestbook.amend]
 
 // A week is given up only when the player has said yes.
 claim before guestbook.amend(_, next) { next is not none or dialog.confirm returned true }
+claim before stay.make_way(_) { dialog.confirm returned true }
 
 // Nothing can take back a plain toast, so one could stay over the house when the night begins.
 claim never uses toasts.show

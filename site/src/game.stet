@@ -14,11 +14,17 @@ import ./snore { Breath, Snorer }
 import ./stay
 import ./stopwatch { Stopwatch }
 import ./tonight
+import ./week { Week }
+import ./wording
 
 // The time tells a guess from the same one made earlier, so that each gets its sound.
 pub data Outcome { furnishing: Furnishing, verdict: Verdict, time: Time }
 
 pub var last_outcome: Outcome? = none
+
+// A dare that's waiting, because a week was under way when its link was opened.
+pub var offer: Dare? = none
+
 var chosen_snorer = if prefers_stillness() { Snorer.whiffler } else { Snorer.rumbler }
 
 // The device is asked again at each dusk, and whenever he falls asleep.
@@ -78,7 +84,19 @@ pub fn stay_a_week() {
 }
 
 fn begin_dare(dare: Dare) {
-  if stay.begin(dare.first_night, dare.target) { next_night() }
+  if stay.begin(dare.first_night, dare.target) { next_night() } else { @offer = dare }
+}
+
+pub action take_the_dare() {
+  skip if running
+
+  dare = copy @offer else return
+  if copy guestbook.week is some(asked) and not asked.is_over() {
+    is_sure = await confirm_giving_up(asked)
+    if not is_sure or not stay.make_way(asked) { return }
+  }
+
+  begin_dare(dare)
 }
 
 pub fn back_to_the_week() {
@@ -92,14 +110,18 @@ pub action give_up_the_week() {
   skip if running
 
   asked = copy stay.week else return
-  is_sure = await dialog.confirm(
+  is_sure = await confirm_giving_up(asked)
+  if is_sure and stay.give_up(asked) { next_night() }
+}
+
+fn confirm_giving_up(week: Week) -> Bool {
+  await dialog.confirm(
     "Give up the week?",
-    detail: "Its total of {asked.total()} won't count toward your best.",
+    detail: wording.cost_of_giving_up(week),
     accept: "Give up",
     decline: "Keep going",
     is_destructive: true,
   )
-  if is_sure and stay.give_up(asked) { next_night() }
 }
 
 // A night's link gives a single night, and leaves the week alone.
@@ -129,6 +151,7 @@ pub fn next_night() {
   if not session.begin_again(next, deal(next), patience) { return }
   tonight.advance(session)
   @last_outcome = none
+  @offer = none
   @wants_stillness = prefers_stillness()
 
   // Otherwise a reload would bring back the night or the week that a link had asked for.

@@ -15,12 +15,18 @@ pub live has_won = @week is some(week) and week.is_won()
 // At dawn this is the night just played, unless that didn't count. At dusk it's the one before.
 pub live last_night: Night? = @week?.last_night()
 
-// Returns false if there's a week under way already.
+// Returns false if there's another week under way already.
 pub fn begin(number: Int, target: Target? = none) -> Bool {
   guestbook.look_again()
   was = copy guestbook.week
-  if was is some(last) and not last.is_over() { return false }
-  if not guestbook.amend(was, Week(number, best.total else 0, target)) { return false }
+  next = Week(number, best.total else 0, target)
+
+  // A dare's link may be opened twice before its first night.
+  if was != next {
+    if was is some(last) and not last.is_over() { return false }
+    if not guestbook.amend(was, next) { return false }
+  }
+
   catch_up()
   true
 }
@@ -64,6 +70,18 @@ pub fn finish(number: Int, round: Round) -> Bool {
 // `asked` is the week as it stood when the player was asked. Returns false if it has moved on.
 pub fn give_up(asked: Week) -> Bool {
   @week == asked and not asked.is_mid_night() and not asked.is_over() and move_on(none)
+}
+
+// Ends the week for a dare's sake, unless it has moved on since the player was `asked`. A night that
+// has begun counts as left first, and that may lose the week.
+pub fn make_way(asked: Week) -> Bool {
+  var last = copy asked
+  if last.is_mid_night() {
+    last.leave()
+    if not guestbook.amend(asked, last) { return false }
+  }
+
+  last.is_over() or guestbook.amend(last, none)
 }
 
 pub fn step_out() { @week = none }

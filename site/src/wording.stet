@@ -1,5 +1,6 @@
 // The sentences that the page puts together.
 import ./change { Change }
+import ./dare { Dare }
 import ./days { Day }
 import ./furnishings { Furnishing }
 import ./night { Time, clock_text }
@@ -65,6 +66,19 @@ pub fn prospect(week: Week, last: Night) -> Text {
   if week.is_over() { return "That was your last candle." }
   if last.outcome == :passed { return "Next is {week.day().label}." }
   "A candle went out, and it's {week.day().label} again."
+}
+
+pub fn cost_of_giving_up(week: Week) -> Text {
+  if week.is_mid_night() and week.candles() == 1 {
+    return "Leaving its night loses it, with a total of {week.total()}."
+  }
+
+  "Its total of {week.total()} won't count toward your best."
+}
+
+pub fn challenge(dare: Dare) -> Text {
+  figure = if dare.target is some(target) { ", with {target} to beat" } else { "" }
+  "You've been dared to a week from night {dare.first_night}{figure}."
 }
 
 pub fn margin_text(margin: Int) -> Text {

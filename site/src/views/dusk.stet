@@ -9,11 +9,12 @@ import ../week { Week }
 import ../wording
 import ./dawn { AnotherNight }
 import ./notices { BackToTheWeek }
+import ./offer { Offer }
 import ./summary { Best, Summary }
 
 pub view DuskPanel() {
   match stay.week {
-    none => <SingleNight/>
+    none => if game.offer is some(dare) { <Offer dare={dare}/> } else { <SingleNight/> }
     some(week) if week.is_over() => {
       <Summary week={week}/>
       <AnotherNight/>

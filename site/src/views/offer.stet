@@ -1,0 +1,24 @@
+// A dare that has come while the player's own week is under way.
+import icons { Icon }
+import ../dare { Dare }
+import ../game
+import ../guestbook
+import ../wording
+import ./notices { BackToTheWeek }
+
+pub view Offer(dare: Dare) {
+  <p class="lead">{wording.challenge(dare)}</p>
+  <div class="stack choice">
+    if guestbook.week is some(week) and not week.is_over() {
+      <p class="notice" role="alert">
+        "You're on {week.day().label} of a week already, with a total of {week.total()}."
+        " Taking the dare ends that week."
+        if week.is_mid_night() { " Either choice leaves the night that has begun there." }
+      </p>
+      <BackToTheWeek/>
+    }
+    <button class="primary" on.click={game.take_the_dare()}>
+      <Icon name={icons.moon_star}/>"Take the dare"
+    </button>
+  </div>
+}
