@@ -58,7 +58,7 @@ h3 { font: 600 1rem var(--font-sans) }
 
 /* A dare's figure shares the row, so that it pushes nothing off a phone's first screen. */
 .standing:has(#target) { flex-wrap: wrap }
-.standing:has(#target) dd { font-size: 0.9rem }
+.standing:has(#target) dd { font-size: 0.9rem; line-height: 1.47rem }
 
 .result strong, .reached { color: var(--caught) }
 .result.failed strong { color: var(--missed) }

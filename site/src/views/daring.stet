@@ -19,10 +19,10 @@ pub view DareToNight() {
 }
 
 pub view DareToWeek(week: Week) {
+  <UncopiedLink subject={:week}/>
   <button on.click={copy_link(:week, query_for(week))}>
     <Icon name={icons.link}/>"Dare a friend to this week"
   </button>
-  <UncopiedLink subject={:week}/>
 }
 
 pub view UncopiedLink(subject: Subject) {

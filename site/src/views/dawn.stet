@@ -14,7 +14,7 @@ import ./daring { DareToNight, UncopiedLink }
 import ./figures { Score }
 import ./notices { BackToTheWeek }
 import ./paper { Thumbnail }
-import ./summary { Summary }
+import ./summary { AnotherNight, Summary }
 
 type Span = tonight | lately
 
@@ -47,19 +47,12 @@ view Result(week: Week, night: Night) {
     </p>
     if week.is_over() {
       <Summary week={week}/>
-      <AnotherNight/>
     } else if not stay.is_behind {
       <button class="primary" on.click={game.next_night()}>
         <Icon name={icons.moon_star}/>"Next night"
       </button>
     }
   </div>
-}
-
-pub view AnotherNight() {
-  <button class="primary" on.click={game.another_night()}>
-    <Icon name={icons.moon_star}/>"Another night"
-  </button>
 }
 
 view WhatNext() {

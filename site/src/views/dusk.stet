@@ -7,7 +7,6 @@ import ../snore { Snorer }
 import ../stay
 import ../week { Week }
 import ../wording
-import ./dawn { AnotherNight }
 import ./notices { BackToTheWeek }
 import ./offer { Offer }
 import ./summary { Best, Summary }
@@ -15,10 +14,7 @@ import ./summary { Best, Summary }
 pub view DuskPanel() {
   match stay.week {
     none => if game.offer is some(dare) { <Offer dare={dare}/> } else { <SingleNight/> }
-    some(week) if week.is_over() => {
-      <Summary week={week}/>
-      <AnotherNight/>
-    }
+    some(week) if week.is_over() => <Summary week={week}/>
     some(week) => if not stay.is_behind { <WeekNight week={week}/> }
   }
 }

@@ -13,7 +13,7 @@ pub view Offer(dare: Dare) {
       <p class="notice" role="alert">
         "You're on {week.day().label} of a week already, with a total of {week.total()}."
         " Taking the dare ends that week."
-        if week.is_mid_night() { " Either choice leaves the night that has begun there." }
+        if week.is_mid_night() { " Either choice fails the night that you've begun." }
       </p>
       <BackToTheWeek/>
     }

@@ -55,7 +55,7 @@ test "opening a dare doesn't upset a night in another tab, but either choice lea
   catch_quickly(first, 2, 4)
   second = open_address(link)
   expect notices(first).is_empty()
-  expect notices(second) == ["{warning} Either choice leaves the night that has begun there."]
+  expect notices(second) == ["{warning} Either choice fails the night that you've begun."]
   if each(false, true) {
     accept(second)
     skip_to_dawn(first)

@@ -3,6 +3,7 @@ import fields
 import icons { Icon }
 import extra/data_table { column }
 import ../best
+import ../game
 import ../week { Night, Week }
 import ../wording
 import ./daring { DareToWeek }
@@ -51,8 +52,15 @@ pub view Summary(week: Week) {
       <Best/>
     </div>
     <data_table.Table table={@table} label="The week's nights" cards={false}/>
+    <AnotherNight/>
     <DareToWeek week={week}/>
   </section>
+}
+
+pub view AnotherNight() {
+  <button class="primary" on.click={game.another_night()}>
+    <Icon name={icons.moon_star}/>"Another night"
+  </button>
 }
 
 pub view Best() {
