@@ -3,11 +3,7 @@ import ./week { Target, Week }
 
 pub data Dare { first_night: Int, target: Target? = none }
 
-pub fn query_for(week: Week) -> Text {
-  claim result == "week={week.first_night()}&beat={week.total()}"
-
-  "week={week.first_night()}&beat={week.total()}"
-}
+pub fn query_for(week: Week) -> Text { "week={week.first_night()}&beat={week.total()}" }
 
 // `number` and `beat` are what the address has for "week" and "beat".
 pub fn read_dare(number: Str?, beat: Str?) -> Dare? {
@@ -31,6 +27,15 @@ pub proof fn arrives_whole(week: Week) {
     and dare.first_night == week.first_night()
     and dare.target is some(target)
     and target == week.total()
+
+  reads_back(week.first_night(), week.total())
+}
+
+proof fn reads_back(first_night: Int, total: Int) {
+  require Int.min_value() <= first_night <= Int.max_value() and 0 <= total <= 9999
+  claim read_dare("{first_night}", "{total}") is some(dare)
+    and dare.first_night == first_night
+    and dare.target == total
 }
 
 expect read_dare("12", "3966") == Dare { first_night: 12, target: 3966 }

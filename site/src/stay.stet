@@ -17,6 +17,13 @@ pub live last_night: Night? = @week?.last_night()
 
 // Returns false if there's another week under way already.
 pub fn begin(number: Int, target: Target? = none) -> Bool {
+  claim if result {
+    @week is some(week)
+      and week.nights.is_empty()
+      and week.first_night() == number
+      and week.target == target
+  }
+
   guestbook.look_again()
   was = copy guestbook.week
   next = Week(number, best.total else 0, target)
@@ -72,13 +79,13 @@ pub fn give_up(asked: Week) -> Bool {
   @week == asked and not asked.is_mid_night() and not asked.is_over() and move_on(none)
 }
 
-// Ends the week for a dare's sake, unless it has moved on since the player was `asked`. A night that
-// has begun counts as left first, and that may lose the week.
+// Ends the week for a dare's sake, unless it has moved on since the player was `asked`. A night
+// that has begun counts as left first, and that may lose the week.
 pub fn make_way(asked: Week) -> Bool {
   var last = copy asked
   if last.is_mid_night() {
     last.leave()
-    if not guestbook.amend(asked, last) { return false }
+    if not guestbook.amend(copy asked, last) { return false }
   }
 
   last.is_over() or guestbook.amend(last, none)

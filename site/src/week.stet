@@ -68,6 +68,7 @@ fn number_after(number: Int) -> Int {
 pub fn Week.new(number: Int, earlier_best: Size, target: Target? = none) -> Week {
   claim result.nights.is_empty() and result.ticket is none
   claim result.number == number and result.earlier_best == earlier_best and result.target == target
+  claim result.first_night() == number and result.total() == 0 and result.candles() == 3
 
   Week { nights: [], number, ticket: none, earlier_best, target }
 }
@@ -112,6 +113,7 @@ pub fn Week.bonus(self) -> Size {
 pub fn Week.total(self) -> Size {
   spec earned = @nights.filter(night => night.outcome == :passed).sum(night => night.score)
   claim result == earned + (if @is_won() { 200 * @candles() } else { 0 })
+  claim result <= 7 * 900 + 600
 
   @nights.filter(night => night.outcome == :passed).sum(night => night.score) + @bonus()
 }
@@ -191,6 +193,21 @@ pub proof fn never_repeats(week: Week) {
   claim every i, night in week.nights {
     night.number != week.number and every j in 0..i { week.nights[j].number != night.number }
   }
+}
+
+// However a week is played, it keeps the first night and the target that it began with.
+pub proof fn keeps_its_dare(was: Week, next: Week) {
+  claim if not was.is_over() and may_follow(was, next) {
+    next.first_night() == was.first_night() and next.target == was.target
+  }
+}
+
+// A dare adds nothing to a week, and takes nothing away.
+pub proof fn ignores_the_target(dared: Week, plain: Week) {
+  require dared.nights == plain.nights and dared.earlier_best == plain.earlier_best
+  claim dared.total() == plain.total() and dared.is_new_best() == plain.is_new_best()
+  claim dared.day() == plain.day() and dared.candles() == plain.candles()
+  claim dared.is_won() == plain.is_won() and dared.is_over() == plain.is_over()
 }
 
 // The only ways in which the saved week may change, where none stands for no week.
