@@ -126,7 +126,7 @@ Only tested:
 
 - Snores leave at least 2 units between any two furnishings that could both be changing, and push no furnishing more than 1.5 units into another, as a candlestick dips into its mantelpiece. That's tried at each eighth of every change, on a grid that spans all of the snorers' breaths, and changes are checked to be apart at random moments of random nights (crowding.tests).
 - In the picture, only the tags are drawn in front of the furnishings, and they keep off the changes. Halos and dawn's frames go behind. A phone's zoom buttons keep off the furnishings until you zoom in.
-- The notice that a link was copied keeps off the furnishings on four sizes of screen, and goes when you leave the dawn.
+- The notice that a link was copied keeps off the furnishings on four sizes of screen, and goes when you leave the dawn or the summary.
 - Every change finds room for its tag. One that was hemmed in would have just its frame.
 
 Where a snore dips a furnishing into another's old place, a press on that sliver counts for the one in front. Nothing checks the keyboard's focus ring, which can lie 1.5 units over a neighbor.
@@ -169,20 +169,39 @@ Proved (week.stet, guestbook.stet, stay.stet, app.stet):
 - A week's night begins only after its "Lights out" has been accepted. It's scored only as it ends, from its own play, and reaches your last ten nights only if the week took it.
 - A night is passed exactly when it has its day's catches, and fewer false alarms than wake him. A left night has no catches or score, and costs a candle.
 - The day is set by the nights passed, and the candles by the others. The total is the passed nights' scores, plus 200 a candle if seven were passed.
-- A tab that's on a single night can change the week only by "Stay a week" or by taking the week up.
+- A tab that's on a single night can change the week only by "Stay a week", by a dare or by taking the week up.
 - A week is given up only after a yes, and only a finished week can set a best.
 
 It's checked on every call that the night that ends has the week's number, and its day's limit on false alarms.
 
 Only tested:
 
-- The table of days, the snorer, and that the page shows these figures. The ticket's eight cases are all tests.
-- That a reload, the plain address or "Back to the week" takes the week up, and that a link doesn't.
+- The table of days, the snorer, and that the page shows these figures. The eight cases in the week's ticket are all tests.
+- That a reload, the plain address or "Back to the week" takes the week up, and that a night's link doesn't.
 - That a week reads back as it was saved, that a damaged one is dropped, and what happens when storage is full.
 - That a tab looks at the browser's copy before each change, and so alters nothing if it's behind.
 - That tabs catch up or say that they're behind, and that the best is the highest total.
 
 Where that stops: the browser's storage is trusted. One that's killed outright can lose its last minute of saves, and a saved week can be edited by hand into another that could have been played. A browser has no lock on it either, so if two tabs save within a few milliseconds, the later save stands and the other tab falls behind.
+
+### A dare sends my week, and alters no total
+
+Proved (week.stet, dare.stet, stay.stet, app.stet):
+
+- However a week is played, it keeps the first night and the total to beat that it began with.
+- Any week's first night and total, written as digits, read back as a dare from that night with exactly that total to beat. A `week` is read exactly when it's a whole number, and its `beat` when that's from 0 to 9999.
+- Two weeks with the same nights have the same day, candles, total and result, whatever they have to beat. If they began with the same best, both or neither is a new best. A night's score is worked out without the week.
+- The margin is the total less the figure to beat, and there's none without a figure.
+- A dare ends a week that's under way only after a yes, and only once a night that had begun has counted.
+
+Only tested:
+
+- That the link is put together from those two numbers, copied, and taken apart again by the page that opens it, and that a `night` outranks it.
+- That the link's week is the one that begins, and that "Stay a week" has nothing to beat.
+- That the page shows "To beat" and words the margin rightly, and that the best that's saved is the week's own total.
+- That a week saved before there were dares still opens. The seven cases in the dare's ticket are all tests.
+
+Where that stops: anyone can type any figure into a link.
 
 ### The morning's figures
 
@@ -190,7 +209,7 @@ It's proved (round.stet, report.stet) that a change is missed exactly when it ha
 
 ### The rest
 
-Everything else is only tested: that a night has its nine changes and tells their stories truly, the snore, how the charts and the table are drawn, the slider, the layout on a phone, and the defaults for less motion. The page's figures are compared with ones worked out by hand for nights 1 and 2027. The tests check that each catch and false alarm makes its sound, and a win its fanfare, but nobody has listened to them. Showing a link that the browser won't copy has only been tried by hand.
+Everything else is only tested: that a night has its nine changes and tells their stories truly, the snore, how the charts and the table are drawn, the slider, the layout on a phone, and the defaults for less motion. The page's figures are compared with ones worked out by hand for nights 1 and 2027. The tests check that each catch and false alarm makes its sound, and a win its fanfare, but nobody has listened to them. Showing a link that the browser won't copy has only been tried by hand, and for a week's link the refusal was faked.
 
 ## The code
 
@@ -198,10 +217,10 @@ Everything else is only tested: that a night has its nine changes and tells thei
 |-|-|
 | drawing, difference, change, plan, round, session | The rules, which know nothing of cottages or pages |
 | furnishings, rooms, look, art/ | The cottage's contents. Adding a furnishing or redrawing one would change the nights that links lead to, so don't |
-| score, days, week | The rules of the score and of a week |
+| score, days, week, dare | The rules of the score, of a week and of its link |
 | deal, twists | Making up a night, by proposing changes to the rules |
 | snore, report, tags | The bending of the house, the morning's figures, and where its tags go |
-| tonight, game, pointer, replay, diary, sound | The page's state |
+| tonight, game, address, pointer, replay, diary, sound | The page's state |
 | stay, guestbook, best | This tab's week, the one that the browser keeps, and the best total |
 | app, views/ | What it shows |
 
