@@ -103,7 +103,7 @@ Proved (round.stet, session.stet, tonight.stet, app.stet):
 - From "Lights out" until dawn, no step of the game alters the night's number, its list, how many false alarms wake him or an earlier catch, or turns the clock back. Another night can begin only at dusk or dawn. That covers steps that are added later, and one that would put back an earlier copy of the session.
 - A guess is a catch exactly when the night is running, and that change has begun and hasn't been caught. A guess at a furnishing whose drawing differs from dusk's is never a false alarm.
 - Time passes and guesses count only while the night is running, and not in a pause.
-- Guesses stop counting once the time is up, everything is caught, or false alarms have woken him. A night can't end twice.
+- Nothing can be caught once the time is up, everything is caught, or false alarms have woken him. A night can't end twice.
 
 Where that stops: no claim can say that `advance` stays the only function in tonight.stet to set the session.
 
@@ -111,9 +111,10 @@ Only tested:
 
 - Dawn comes when the night is over or is skipped, and no sooner.
 - The page shows the same catches and false alarms after a pause, a hidden tab or a press of Mute.
-- A wrong guess costs a false alarm. A double click or a held key costs just one.
-- A press counts for the furnishing that it began on, by mouse or by finger, and a drag doesn't count.
-- A press in a change's old place is a guess at it, and the wall just outside is no guess. That's tried in a snore on four nights, by mouse or by finger. The place gets no highlight or focus ring. That the pointer keeps its shape there has only been checked by hand.
+- A wrong guess costs a false alarm, unless the night is over. A double click or a held key costs just one.
+- A press counts for the furnishing that it began on, by mouse or by finger. One that's dragged off the furnishing, or that moves a zoomed house, doesn't count.
+- A press in a change's old place is a guess at it. That's tried in a snore on four nights, by mouse or by finger. The place gets no highlight or focus ring. That the pointer keeps its shape there has only been checked by hand.
+- The wall just outside an old place is no guess. That's tried only by mouse, and by finger a tap on bare wall can cost a false alarm (REVIEWS.md).
 
 ### Changes never overlap or hide one another
 
@@ -164,9 +165,9 @@ It's proved (score.stet) that a catch earns 100 less its whole seconds, once its
 
 Proved (week.stet, guestbook.stet, stay.stet, app.stet):
 
-- The saved week can change in only four ways. A new one begins when none is under way. At dusk, the lights go out, or it's given up. Once the lights are out, that night is added to the end of its list, and the earlier ones stay as they were.
+- A new week can begin only when none is under way. At dusk, you can only put the lights out or give up. Once the lights are out, the only way on is for that night to count, and the earlier nights stay as they were.
 - No night's number comes twice in a week, and each follows the one before.
-- A week's night begins only after its "Lights out" has been accepted. It's scored only as it ends, from its own play, and reaches your last ten nights only if the week took it.
+- A week's night begins only once the week has recorded its "Lights out". It's scored only as it ends, and joins your last ten nights only if it counted for the week.
 - A night is passed exactly when it has its day's catches, and fewer false alarms than wake him. A left night has no catches or score, and costs a candle.
 - The day is set by the nights passed, and the candles by the others. The total is the passed nights' scores, plus 200 a candle if seven were passed.
 - A tab that's on a single night can change the week only by "Stay a week", by a dare or by taking the week up.
@@ -176,6 +177,7 @@ It's checked on every call that the night that ends has the week's number, and i
 
 Only tested:
 
+- That the catches and false alarms that the week is given are the ones that you made. The proofs cover the steps before and after that hand-over.
 - The table of days, the snorer, and that the page shows these figures. The eight cases in the week's ticket are all tests.
 - That a reload, the plain address or "Back to the week" takes the week up, and that a night's link doesn't.
 - That a week reads back as it was saved, that a damaged one is dropped, and what happens when storage is full.
@@ -189,16 +191,19 @@ Where that stops: the browser's storage is trusted. One that's killed outright c
 Proved (week.stet, dare.stet, stay.stet, app.stet):
 
 - However a week is played, it keeps the first night and the total to beat that it began with.
-- Any week's first night and total, written as digits, read back as a dare from that night with exactly that total to beat. A `week` is read exactly when it's a whole number, and its `beat` when that's from 0 to 9999.
+- Any week's first night and total can be written as digits and read back exactly, as a dare's first night and total to beat.
+- `week` is accepted exactly when it's a whole number, and `beat` when it's a whole number from 0 to 9999.
 - Two weeks with the same nights have the same day, candles, total and result, whatever they have to beat. If they began with the same best, both or neither is a new best. A night's score is worked out without the week.
-- The margin is the total less the figure to beat, and there's none without a figure.
-- A dare ends a week that's under way only after a yes, and only once a night that had begun has counted.
+- How far you beat a dare, or fell short, is your total less the figure to beat.
+- A week that's under way is given up for a dare only after a yes, and a night that had begun counts first.
 
 Only tested:
 
 - That the link is put together from those two numbers, copied, and taken apart again by the page that opens it, and that a `night` outranks it.
 - That the link's week is the one that begins, and that "Stay a week" has nothing to beat.
-- That the page shows "To beat" and words the margin rightly, and that the best that's saved is the week's own total.
+- That just opening a dare's link doesn't fail a night that you've begun.
+- That a dare leaves your best alone: a week starts from the best that you had, and only its own total can replace that.
+- That the page shows "To beat", and words the comparison rightly.
 - That a week saved before there were dares still opens. The seven cases in the dare's ticket are all tests.
 
 Where that stops: anyone can type any figure into a link.
