@@ -31,3 +31,37 @@ The wall above the armchair, at (112, -140), and the roof above the birdcage, at
 - A dare opened in the middle of a night, and going Back to a page that had fallen behind, which said so.
 - Storage that's full or blocked, a page served without HTTPS, and a clipboard whose refusal was faked, which showed both kinds of link.
 - Double presses on the buttons from "Stay a week" to "Next night", a double guess, a held Enter, and screens from 320 to 1920 wide, with a phone on its side.
+
+## 2027-01-08, second review, at 0872a01
+
+One more bug was found, and the one above is still open. The released page was played in Chromium, by mouse, keyboard and emulated touch, and not on a real phone.
+
+### Bug: in a snore, one double click can be two guesses, at two furnishings
+
+- **Input:** at 1280 by 800, open `/?night=1`, choose Foghorn and put the lights out. At 2.15 s, as the house sinks, double-click the top of the nightstand at (211, 478), without moving the mouse. The presses are 150 ms apart.
+- **Right answer:** one false alarm, on the nightstand. README.md says "A double click or a held key costs just one", and that a double tap on a furnishing is "a guess". A single press there, held for just as long, costs one.
+- **What it did:** "Nothing has happened to the lamp so far", and "2 of 5 false alarms". That costs 50. On the Sunday of `/?week=1`, one such double click woke him and snuffed a candle.
+
+A right guess is fined too. On night 3, where the nightstand is changing, the same double click at (216, 478) caught it and cost a false alarm on the lamp, which scored 73 in place of 98. A double tap at 390 by 760 also cost two false alarms, under a Foghorn and a Rumbler.
+
+It takes a press near where two furnishings meet. Under a Foghorn, about 1 in 50 random points on the nightstand or the lamp was on another furnishing 150 ms later, and about 1 in 600 over all of the furnishings. To see it:
+
+    stet eval site/src/app.stet <<'END'
+    tab = open_tab("/?night=1"); tab.click("Mute"); tab.resize(1280, 800); tab.click("Foghorn"); tab.click("Lights out"); wait(2150ms)
+      tab.point_at(css(".stage"), 211.0, 478.0); tab.pointer_down(); wait(60ms); tab.pointer_up(); wait(90ms); tab.pointer_down(); wait(60ms); tab.pointer_up(); tab.texts(css(".news, .patience h3"))
+    END
+
+### For the owner to decide
+
+- **Should the charts show in high-contrast mode?** With forced colors on, dawn's charts have no bars or dots, just empty rows over an axis. Their averages and counts still show.
+- **Should "Another night" always bring the house back into view?** At 375 by 620, lose a week by leaving three nights, scroll down the summary and press "Another night". The new dusk stays 171 pixels down the page, with the attic out of sight.
+
+### Tried, and found right
+
+- Double presses on Pause, "Keep watching" and "Skip to dawn", and a press outside the pause's dialog, on six sizes of screen. None became a guess at the furnishing behind.
+- Taps that wobble up to 14 pixels or last up to 1.2 s, zoomed in or not, were one guess each. A pinch or a two-finger tap on furnishings was none. Turning a zoomed phone at night, and scrolling from the house at dawn, both worked.
+- By keyboard: pausing and Escape five times over, dawn coming while a furnishing has the focus, and the slider.
+- Playing a week, and going Back to a page that the browser had kept. It had the new best and the saved nights, and a lower total wasn't hailed as a new best.
+- A page frozen in a week's pause carried on. Clearing the storage in mid-night gave the notice that the tab is behind, and then a single night.
+- With the processor slowed 6 times, the night kept real time. At 20 times, it ran about a tenth slow.
+- Nights 1 to 200 match their fingerprints as JavaScript too (`stet test --js site/src/links.tests`).
