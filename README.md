@@ -78,13 +78,12 @@ A week's summary, won or lost, offers "Dare a friend to this week". It copies a 
 - On a phone, the three steps at dusk come after the buttons, and a week's figures take the title's place.
 - A friend's week begins on the night that yours did, with exactly your total to beat.
 - A dare adds nothing to a score, a total or a best, and takes nothing away.
-
-## Decided here, for the owner to overrule
-
-- The ticket doesn't say what a dare does to a week that's under way, and a week is only given up after a yes. So the link then shows the dare and alters nothing, until you choose "Take the dare", which asks first, or "Back to the week". That goes for a dare that you're partway through, too, unless its first night has yet to begin.
+- A dare's link that's opened while a week is under way shows the dare and alters nothing, until you choose "Take the dare", which asks first, or "Back to the week". That goes for a dare that you're partway through, too, unless its first night has yet to begin.
 - If a night of that week has begun, either choice is leaving it, and the page warns of that. If that takes the last candle, the week is lost and not given up, so it can set a best.
 - Like "Another night", starting a dare leaves its address behind, so a reload resumes the week and doesn't start it again.
 - A `night` that isn't a number still outranks `week`, and gives a single night at random.
+- If you go to another page in mid-night and come Back, the night carries on if the browser kept the page. If the page loads afresh, that's a reload.
+- A finished week's link goes with its summary.
 
 ## How the brief was read
 
