@@ -1,10 +1,14 @@
 // Which presses of a mouse or a finger are guesses.
-import test_tabs { BrowserTab, css, wait }
-import ./playing { figure, open_on_phone }
+import random
+import test_tabs { BoundingBox, BrowserTab, css, wait }
+import ./deal { deal }
+import ./furnishings { Furnishing }
+import ./playing { figure, open_on_phone, piece }
 
 with test_tabs
 
 const house = css(".house")
+const stage = css(".stage")
 
 fn open_phone() -> BrowserTab {
   tab = open_on_phone()
@@ -38,4 +42,56 @@ test "a tap just inside the stove catches it" {
   tab = play_until(12100ms, open_phone())
   tap_at(tab, house, -345.0, -50.0)
   expect tallies(tab) == "1 of 9 caught, 0 of 5 false alarms" and figure(tab, "score") == "88"
+}
+
+// A pixel that's a little inside or outside one of the box's sides.
+fn near_edge(box: BoundingBox, edit rng: random.Rng) -> (F64, F64) {
+  (along, off) = (rng.float(), 10.0 * rng.float() - 5.0)
+  side = F64(rng.below(2))
+  if rng.below(2) == 0 {
+    (box.x + along * box.width, box.y + side * box.height + off)
+  } else {
+    (box.x + side * box.width + off, box.y + along * box.height)
+  }
+}
+
+fn under_mouse(tab: BrowserTab, x: F64, y: F64) -> Furnishing? {
+  tab.point_at(stage, x, y)
+  hovered = css("[data-furnishing]:hover")
+  if tab.count(hovered) == 0 { return none }
+  Furnishing.from_name(try tab.attribute(hovered, "data-furnishing"))
+}
+
+// Eight changes have begun by 32 s, and only those are tapped, so that the night goes on.
+test "a finger counts for what a mouse would be on, or for nothing, zoomed in or not" {
+  set_time_limit(300s)
+  is_zoomed = each(false, true)
+  tab = play_until(32s, open_phone())
+  if is_zoomed { tab.press_in("Zoom in", "enter") }
+  tab.set_frame_rate(1)
+  begun = deal(1).changes.filter(change => change.start < 32_000).map(change => change.item)
+  frame = tab.bounding_box(stage)
+  var rng = random.new(1), hits = 0, misses = 0
+  while hits < 10 or misses < 25 {
+    aim = Furnishing.all[if misses < 25 { rng.below(43) } else { begun[rng.below(begun.size)] }]
+    (x, y) = near_edge(tab.bounding_box(piece(aim.label)), edit rng)
+
+    // The zoom buttons are along the top.
+    if not (0.0 < x < frame.width and 60.0 < y < frame.height) { continue }
+    under = under_mouse(tab, x, y)
+    if under is some(furnishing) and not begun.has(Int(furnishing)) { continue }
+    before = tab.texts(css(".news"))
+    tap_at(tab, stage, x, y)
+    if under is some(furnishing) {
+      expect tab.has_text(css(".news"), "caught the {furnishing.label}")
+      hits += 1
+    } else {
+      expect tab.texts(css(".news")) == before
+      misses += 1
+    }
+
+    wait(1s)
+  }
+
+  expect tallies(tab).ends_with("0 of 5 false alarms")
 }

@@ -132,16 +132,12 @@ test "in a snore, all of a change's old place catches it once, and the wall roun
       expect news(tab).starts_with("{verdict} the {label_of(change)}")
     }
 
-    // A phone's browser may move a tap on the wall to something nearby.
-    if pointer == :mouse {
-      tab.press_in(other, "enter")
-      for point in rim(place, 60) {
-        if is_bare_wall(plan, point) { press_in_snore(tab, pointer, point) }
-      }
-
-      expect news(tab) == "You've already caught the {other}."
+    tab.press_in(other, "enter")
+    for point in rim(place, 60) {
+      if is_bare_wall(plan, point) { press_in_snore(tab, pointer, point) }
     }
 
+    expect news(tab) == "You've already caught the {other}."
     expect tab.texts(css(".panel h3")) == ["{earlier + 2} of 9 caught", "0 of 5 false alarms"]
   }
 }
