@@ -7,33 +7,39 @@ import ./game
 // A hand that means to keep still may move this many pixels. Any further is a change of mind.
 const wobble = 24.0
 
-data Press { furnishing: Furnishing, x: F64, y: F64 }
+// `furnishing` is none on bare wall.
+data Press { furnishing: Furnishing?, x: F64, y: F64 }
 
 var held: Press? = none
 
 pub fn has_touch_screen() -> Bool { Window.matches_media("(pointer: coarse)") }
 
-pub fn press(furnishing: Furnishing, event: PointerEvent) {
+// A browser hands a tap to any furnishing that's nearby, so its word for one can't be taken.
+fn is_tap(event: PointerEvent) -> Bool { event.touch or event.pen }
+
+// `target` is the furnishing that the browser says was pressed, if any. A screen reader can press
+// one that's out of sight.
+pub fn press(target: Furnishing?, event: PointerEvent) {
   (x, y) = (event.client_x, event.client_y)
-  @held = Press { furnishing: furnishing_at(x, y) else furnishing, x, y }
+  under = furnishing_at(x, y)
+  @held = Press {
+    furnishing: if under is not none or is_tap(event) { under } else { target },
+    x,
+    y,
+  }
 }
 
-// A phone's browser may hand a touch to a furnishing nearby, even when it's in another's old place.
-// So this looks at what's really there.
 fn furnishing_at(x: F64, y: F64) -> Furnishing? {
   element = try document.element_from_point(x, y)?.closest("[data-furnishing]")
   Furnishing.from_name(try element.get_attribute("data-furnishing"))
 }
 
-pub fn press_scenery() { @held = none }
-
 // `target` is the furnishing that the browser says was clicked, if any.
 pub fn click(target: Furnishing?, event: PointerEvent) {
-  if @held.take() is some(start) and has_kept_still(start, event) {
-    game.guess(start.furnishing)
-  } else if target is some(furnishing) {
-    game.guess(furnishing)
-  }
+  start = @held.take()
+  is_pressed = is_tap(event) or (start is some(press) and has_kept_still(press, event))
+  guessed = if is_pressed { start?.furnishing } else { target }
+  if guessed is some(furnishing) { game.guess(furnishing) }
 }
 
 fn has_kept_still(start: Press, end: PointerEvent) -> Bool {

@@ -23,7 +23,7 @@ pub view House(time: Time, shows_marks: Bool) {
   <svg class="house" viewBox="-590 -845 1180 885" role="group" aria-label="The cottage">
     // A click comes here if it began on a furnishing and ended off it.
     <g role="presentation" on.click={pointer.click(none, event)}>
-      <g on.pointerdown={pointer.press_scenery()}>
+      <g on.pointerdown={pointer.press(none, event)}>
         <Scenery time={time} slow_time={@slow_time}/>
         if shows_marks { <Frames/> }
       </g>
