@@ -3,7 +3,7 @@ import random
 import test_tabs { BoundingBox, BrowserTab, css, wait }
 import ./deal { deal }
 import ./furnishings { Furnishing }
-import ./playing { figure, open_on_phone, piece }
+import ./playing { figure, open_night, open_on_phone, piece }
 
 with test_tabs
 
@@ -94,4 +94,21 @@ test "a finger counts for what a mouse would be on, or for nothing, zoomed in or
   }
 
   expect tallies(tab).ends_with("0 of 5 false alarms")
+}
+
+fn drag(tab: BrowserTab, from: (F64, F64), to: (F64, F64)) {
+  tab.point_at(stage, from.0, from.1)
+  tab.pointer_down()
+  tab.point_at(stage, to.0, to.1)
+  tab.pointer_up()
+}
+
+test "a drag within the wardrobe or the stove is no guess, but a wobble is" {
+  set_time_limit(120s)
+  tab = play_until(12s, open_night())
+  drag(tab, (150.0, 420.0), (150.0, 480.0))
+  drag(tab, (120.0, 690.0), (180.0, 690.0))
+  expect tallies(tab) == "0 of 9 caught, 0 of 5 false alarms"
+  drag(tab, (150.0, 420.0), (150.0, 440.0))
+  expect tallies(tab) == "0 of 9 caught, 1 of 5 false alarms"
 }
