@@ -112,3 +112,14 @@ test "a drag within the wardrobe or the stove is no guess, but a wobble is" {
   drag(tab, (150.0, 420.0), (150.0, 440.0))
   expect tallies(tab) == "0 of 9 caught, 1 of 5 false alarms"
 }
+
+// The longest drag ends on the wardrobe if it's downward, and otherwise on something else.
+test "a press counts exactly when it's let go within 24 pixels, whichever way it goes" {
+  set_time_limit(120s)
+  tab = play_until(0s, open_night())
+  (across, down) = each((1.0, 0.0), (-1.0, 0.0), (0.0, 1.0), (0.0, -1.0), (1.0, 1.0))
+  for (length, false_alarms) in [(70.0, 0), (25.0, 0), (24.0, 1)] {
+    drag(tab, (150.0, 420.0), (150.0 + across * length, 420.0 + down * length))
+    expect tallies(tab) == "0 of 9 caught, {false_alarms} of 5 false alarms"
+  }
+}

@@ -1,0 +1,39 @@
+// Which presses of a mouse or a finger are guesses.
+import ./furnishings { Furnishing }
+
+// A hand that means to keep still may move this many pixels. Any further is a change of mind.
+const wobble = 24.0
+
+// A place in the window, in pixels.
+pub data Spot { x: F64, y: F64 }
+
+fn Spot.is_near(self, other: Spot) -> Bool {
+  claim result == (-24.0 <= other.x - @x <= 24.0 and -24.0 <= other.y - @y <= 24.0)
+
+  (other.x - @x).abs() <= wobble and (other.y - @y).abs() <= wobble
+}
+
+// `furnishing` is what it began on, which is none on bare wall.
+pub data Press { furnishing: Furnishing?, spot: Spot }
+
+pub type Hand { held: Press? = none }
+
+pub fn Hand.new() -> Hand { Hand {} }
+
+pub fn Hand.press(edit self, press: Press) {
+  claim identical(@held, some(press))
+
+  @held = press
+}
+
+// Returns the furnishing that's guessed, if any. `target` is the one that the browser names.
+pub fn Hand.click(edit self, target: Furnishing?, end: Spot, is_tap: Bool) -> Furnishing? {
+  // A press counts only for what it began on, and a drag counts for nothing.
+  claim if old @held is some(press) {
+    result == if press.spot.is_near(end) { press.furnishing } else { none }
+  }
+
+  start = @held.take()
+  is_pressed = is_tap or (start is some(press) and press.spot.is_near(end))
+  if is_pressed { start?.furnishing } else { target }
+}
