@@ -7,7 +7,7 @@ const wobble = 24.0
 // A place in the window, in pixels.
 pub data Spot { x: F64, y: F64 }
 
-fn Spot.is_near(self, other: Spot) -> Bool {
+pub fn Spot.is_near(self, other: Spot) -> Bool {
   claim result == (-24.0 <= other.x - @x <= 24.0 and -24.0 <= other.y - @y <= 24.0)
 
   (other.x - @x).abs() <= wobble and (other.y - @y).abs() <= wobble
@@ -26,14 +26,16 @@ pub fn Hand.press(edit self, press: Press) {
   @held = press
 }
 
-// Returns the furnishing that's guessed, if any. `target` is the one that the browser names.
-pub fn Hand.click(edit self, target: Furnishing?, end: Spot, is_tap: Bool) -> Furnishing? {
+// Returns the furnishing that's guessed, if any, by a click that was let go at `end`.
+pub fn Hand.click(edit self, end: Spot) -> Furnishing? {
   // A press counts only for what it began on, and a drag counts for nothing.
   claim if old @held is some(press) {
     result == if press.spot.is_near(end) { press.furnishing } else { none }
   }
 
-  start = @held.take()
-  is_pressed = is_tap or (start is some(press) and press.spot.is_near(end))
-  if is_pressed { start?.furnishing } else { target }
+  // It counts only once.
+  claim @held is none and (old @held is not none or result is none)
+
+  press = try @held.take()
+  if press.spot.is_near(end) { press.furnishing } else { none }
 }

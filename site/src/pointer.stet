@@ -7,6 +7,9 @@ import ./hand { Hand, Press, Spot }
 
 var hand = Hand()
 
+// Where the pointer was last let go. A tap's click may be moved from there, and a pan has no click.
+var lifted_at: Spot? = none
+
 pub fn has_touch_screen() -> Bool { Window.matches_media("(pointer: coarse)") }
 
 // A browser hands a tap to any furnishing that's nearby, so its word for one can't be taken.
@@ -28,8 +31,13 @@ fn furnishing_at(spot: Spot) -> Furnishing? {
   Furnishing.from_name(try element.get_attribute("data-furnishing"))
 }
 
-// `target` is the furnishing that the browser says was clicked, if any.
+pub fn lift(event: PointerEvent) { @lifted_at = spot_of(event) }
+
+// `target` is the furnishing that the browser says was clicked, if any. That counts only for a
+// screen reader's click, which may come with no press before it.
 pub fn click(target: Furnishing?, event: PointerEvent) {
-  guessed = @hand.click(target, spot_of(event), is_tap(event))
+  end = @lifted_at.take()
+  is_pressed = is_tap(event) or (end is some(spot) and spot.is_near(spot_of(event)))
+  guessed = if is_pressed { @hand.click(end else return) } else { target }
   if guessed is some(furnishing) { game.guess(furnishing) }
 }

@@ -123,3 +123,34 @@ test "a press counts exactly when it's let go within 24 pixels, whichever way it
     expect tallies(tab) == "0 of 9 caught, {false_alarms} of 5 false alarms"
   }
 }
+
+test "a tap that wobbles from one furnishing toward the next counts for the first" {
+  set_time_limit(120s)
+  tab = play_until(4s, open_phone())
+  tab.finger_down(house, -345.0, -50.0)
+  tab.finger_move(house, -305.0, -50.0)
+  tab.finger_up()
+  expect tallies(tab) == "1 of 9 caught, 0 of 5 false alarms"
+}
+
+test "a tap in the middle of a mouse's drag doesn't make the drag a guess" {
+  set_time_limit(120s)
+  tab = play_until(4s, open_night())
+  tab.point_at(stage, 150.0, 420.0)
+  tab.pointer_down()
+  tap_at(tab, house, -345.0, -50.0)
+  tab.point_at(stage, 150.0, 480.0)
+  tab.pointer_up()
+  expect tallies(tab) == "1 of 9 caught, 0 of 5 false alarms"
+}
+
+test "a screen reader's click is a guess, in sight or not, whatever was pressed before it" {
+  set_time_limit(120s)
+  tab = play_until(4s, open_phone())
+  tab.press_in("Zoom in", "enter")
+  tab.finger_down(stage, 200.0, 200.0)
+  tab.finger_move(stage, 140.0, 200.0)
+  tab.finger_up()
+  for label in ["stove", "nightstand", "lamp"] { tab.fire_event(piece(label), "click") }
+  expect tallies(tab) == "1 of 9 caught, 2 of 5 false alarms"
+}

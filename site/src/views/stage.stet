@@ -24,7 +24,8 @@ pub view Stage() {
     Window.scroll_to("stage")
   }
 
-  <div class="stage" id="stage">
+  // The house itself doesn't hear a finger lift once the zoomable frame has begun to follow it.
+  <div class="stage" id="stage" on.pointerup={pointer.lift(event)}>
     if @is_touched {
       <Zoomable key={@is_dawn} label="A closer look" most={3.0} fills={true}>
         <House time={@time} shows_marks={@shows_marks}/>
