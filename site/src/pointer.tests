@@ -154,3 +154,60 @@ test "a screen reader's click is a guess, in sight or not, whatever was pressed 
   for label in ["stove", "nightstand", "lamp"] { tab.fire_event(piece(label), "click") }
   expect tallies(tab) == "1 of 9 caught, 2 of 5 false alarms"
 }
+
+type Pointer = mouse | finger
+
+// At 2.15 s the house is sinking at its fastest.
+fn start_sinking(tab: BrowserTab) -> BrowserTab {
+  tab.set_frame_rate(60)
+  tab.press_in("Foghorn", "enter")
+  play_until(2150ms, tab)
+}
+
+// Takes 150 ms, and the press lasts for 60 of them.
+fn press_briefly(tab: BrowserTab, pointer: Pointer, x: F64, y: F64) {
+  if pointer == :mouse {
+    tab.point_at(stage, x, y)
+    tab.pointer_down()
+  } else {
+    tab.finger_down(stage, x, y)
+  }
+
+  wait(60ms)
+  if pointer == :mouse { tab.pointer_up() } else { tab.finger_up() }
+  wait(90ms)
+}
+
+test "a double click or tap is one false alarm, though the lamp sinks under its second press" {
+  set_time_limit(120s)
+  (pointer, x, y) = each((Pointer.mouse, 211.0, 478.0), (:finger, 92.0, 201.0))
+  tab = start_sinking(if pointer == :mouse { open_night() } else { open_phone() })
+  for _ in 0..2 { press_briefly(tab, pointer, x, y) }
+  expect tallies(tab) == "0 of 9 caught, 1 of 5 false alarms"
+  expect tab.has_text(css(".news"), "Nothing has happened to the nightstand")
+}
+
+test "a double click that catches the nightstand isn't fined for the lamp" {
+  set_time_limit(120s)
+  tab = start_sinking(open_night(3))
+  for _ in 0..2 { press_briefly(tab, :mouse, 216.0, 478.0) }
+  expect tallies(tab) == "1 of 9 caught, 0 of 5 false alarms" and figure(tab, "score") == "98"
+  expect tab.texts(css(".news")) == ["You caught the nightstand!"]
+}
+
+test "taps that are a second apart are separate guesses" {
+  set_time_limit(120s)
+  tab = play_until(12s, open_phone())
+  tab.tap(piece("nightstand"))
+  wait(1s)
+  tab.tap(piece("lamp"))
+  expect tallies(tab) == "0 of 9 caught, 2 of 5 false alarms"
+}
+
+test "clicks that are far apart are separate guesses, however quick" {
+  set_time_limit(120s)
+  tab = start_sinking(open_night())
+  press_briefly(tab, :mouse, 211.0, 478.0)
+  tab.click(piece("cat"))
+  expect tallies(tab) == "0 of 9 caught, 2 of 5 false alarms"
+}
