@@ -13,8 +13,8 @@ pub fn Spot.is_near(self, other: Spot) -> Bool {
   (other.x - @x).abs() <= wobble and (other.y - @y).abs() <= wobble
 }
 
-// `furnishing` is what it began on, which is none on bare wall.
-pub data Press { furnishing: Furnishing?, spot: Spot }
+// `furnishing` is what it began on, which is none on bare wall. `time` is in milliseconds.
+pub data Press { furnishing: Furnishing?, spot: Spot, time: F64 }
 
 pub type Hand { held: Press? = none }
 
@@ -38,4 +38,18 @@ pub fn Hand.click(edit self, end: Spot) -> Furnishing? {
 
   press = try @held.take()
   if press.spot.is_near(end) { press.furnishing } else { none }
+}
+
+// Whatever came before, and whatever a snore has put under the second press, a double is one guess
+// at most. Presses that are further apart in time or place are separate guesses.
+pub fn counts_a_double_once(earlier: Hand, first: Press, second: Press, ends: [Spot; 2]) -> Bool {
+  claim result
+
+  var hand = earlier
+  hand.press(first)
+  if hand.click(ends[0]) is none { return true }
+  hand.press(second)
+  guessed = hand.click(ends[1])
+  is_double = second.time - first.time <= 500.0 and first.spot.is_near(second.spot)
+  guessed == if is_double or not second.spot.is_near(ends[1]) { none } else { second.furnishing }
 }

@@ -23,7 +23,7 @@ pub fn press(target: Furnishing?, event: PointerEvent) {
   spot = spot_of(event)
   under = furnishing_at(spot)
   furnishing = if under is none and not is_tap(event) { target } else { under }
-  @hand.press(Press { furnishing, spot })
+  @hand.press(Press { furnishing, spot, time: event.time_stamp })
 }
 
 fn furnishing_at(spot: Spot) -> Furnishing? {
