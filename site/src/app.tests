@@ -57,6 +57,7 @@ test "a change can be claimed only once" {
   wait(3s)
   tab.click("stove")
   expect tab.texts(css(".news")) == ["You caught the stove!"]
+  wait(1s)
   tab.click("stove")
   expect tab.texts(css(".news")) == ["You've already caught the stove."]
   expect tallies(tab) == ["1 of 9 caught", "0 of 5 false alarms"]
@@ -71,6 +72,7 @@ test "a catch stands after a pause, though the night was paused before it too" {
   wait(8s)
   for label in ["stove", "Pause", "Keep watching"] { tab.click(label) }
   expect tallies(tab) == ["1 of 9 caught", "0 of 5 false alarms"]
+  wait(1s)
   tab.click("stove")
   expect tab.texts(css(".news")) == ["You've already caught the stove."]
 }

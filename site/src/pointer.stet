@@ -20,6 +20,7 @@ fn spot_of(event: PointerEvent) -> Spot { Spot { x: event.client_x, y: event.cli
 // `target` is the furnishing that the browser says was pressed, if any. A screen reader can press
 // one that's out of sight.
 pub fn press(target: Furnishing?, event: PointerEvent) {
+  if game.phase != :night { return }
   spot = spot_of(event)
   under = furnishing_at(spot)
   furnishing = if under is none and not is_tap(event) { target } else { under }

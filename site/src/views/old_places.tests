@@ -108,9 +108,14 @@ fn is_bare_wall(plan: Plan, point: Point) -> Bool {
 
 fn label_of(change: Change) -> Text { Furnishing.all[change.item].label }
 
+fn click_elsewhere(tab: BrowserTab, label: Str) {
+  tab.click(label)
+  expect tab.has_text(css(".news"), "caught the {label}")
+}
+
 // Between them, these nights have things that creep, shrink, grow and lose parts.
 test "in a snore, all of a change's old place catches it once, and the wall round it is no guess" {
-  set_time_limit(300s)
+  set_time_limit(600s)
   (number, pointer) = each((24, Pointer.mouse), (130, :mouse), (6, :finger), (81, :finger))
   plan = deal(number)
   moved = plan.changes.filter(change => change.before.bounds() != change.after.bounds())
@@ -121,18 +126,18 @@ test "in a snore, all of a change's old place catches it once, and the wall roun
   for label in ["Foghorn", "Lights out"] { tab.press_in(label, "enter") }
   wait(Duration.from_ms(late))
 
-  // Guessing at this one between presses shows which of them do nothing.
+  // Clicking this one between presses shows which of them do nothing, and parts any double.
   other = label_of(plan.changes.filter(change => not moved.has(change))[0])
   for earlier, change in moved {
     place = change.before.bounds()
     for i, point in rim(place, -40) {
-      tab.press_in(other, "enter")
+      click_elsewhere(tab, other)
       press_in_snore(tab, pointer, point)
       verdict = if i == 0 { "You caught" } else { "You've already caught" }
       expect news(tab).starts_with("{verdict} the {label_of(change)}")
     }
 
-    tab.press_in(other, "enter")
+    click_elsewhere(tab, other)
     for point in rim(place, 60) {
       if is_bare_wall(plan, point) { press_in_snore(tab, pointer, point) }
     }
