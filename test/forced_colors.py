@@ -1,5 +1,5 @@
 #!/usr/bin/env -S python3 -B
-"""With forced colors on, the night's bar and dawn's charts can be seen."""
+"""With forced colors on, the night's bar, dawn's charts and every other mark can be seen."""
 import sys
 
 from chromium import open_tab
@@ -90,8 +90,17 @@ def check_charts(tab, scheme):
 
 
 def check(tab, *checks):
+    """Whatever shows without words has to stand out with forced colors too. Pictures keep their own."""
+    force_colors(tab, None)
+    marks = [
+        mark for mark in select(tab, ":is(.panel, .slider) :empty:not(.thumbnail *)")
+        if tab.run(f"{mark}.checkVisibility()") and plain_pixels(tab, mark, least=1.1)
+    ]
+    assert marks
     for scheme in ["light", "dark"]:
         force_colors(tab, scheme)
+        lost = {tab.run(f"{mark}.getAttribute('class') ?? {mark}.localName") for mark in marks if not plain_pixels(tab, mark)}
+        expect(f"{scheme}: marks that don't stand out", sorted(lost), [])
         for one in checks:
             one(tab, scheme)
 
@@ -106,10 +115,18 @@ with open_tab() as tab:
         tab.click(furnishing)
 
     expect("the night's time", tab.run("document.querySelector('progress').value"), 20_000)
+    tab.click("cat")
     check(tab, check_night)
     tab.click("Pause")
     tab.click("Skip to dawn")
     tab.wait_for("document.querySelector('figure')")
     check(tab, check_charts)
+
+    # A week's dusk, with one candle out.
+    for label in ["Another night", "Stay a week", "Lights out", "Pause", "Skip to dawn", "Next night"]:
+        tab.click(label)
+
+    tab.wait_for("document.querySelector('.steps')")
+    check(tab)
 
 sys.exit("\n".join(faults) or None)
