@@ -16,7 +16,7 @@ It's written in Stet, whose pages are experimental. It has only been tried in Ch
 - **At dawn,** the night replays in one second with the house at rest, and a slider shows any moment of it. Each change has a frame, and a tag with your time. Charts compare your times by size and by floor, for tonight or for your last ten nights, which the browser keeps. A table shows every change, and its points.
 - **If the night ends early,** a change that no guess could yet have caught is "Not begun". It isn't a miss, and it's in no chart. The headline still counts out of nine, and the replay shows the whole night. A night in which nothing began is still one of your last ten, and nights that were saved with nine changes keep them all.
 
-Each night has a number, and an address such as `/?night=12` always gives the same one. If your device asks for less motion, the page starts with the gentlest snorer, and the replay waits to be asked for.
+Each night has a number, and an address such as `/?night=12` always gives the same one. If your device asks for less motion, the page starts with the gentlest snorer, and the replay waits to be asked for. If it forces its own colors, as in high-contrast mode, the charts, the night's bar, the bells and the candles use those, and a chart's dots are staggered.
 
 ### The score
 

@@ -111,6 +111,13 @@ h3 { font: 600 1rem var(--font-sans) }
 .ledger strong.missed { color: var(--missed) }
 .ledger strong.not-begun { color: var(--muted-foreground); font-weight: 400 }
 
+@media (forced-colors: active) {
+  progress { appearance: none; outline: 1px solid GrayText }
+  progress::-webkit-progress-value { background: Highlight }
+  progress::-moz-progress-bar { background: Highlight }
+  .rung svg { color: inherit }
+}
+
 @media (max-width: 40rem), (orientation: portrait) {
   main { grid-template-columns: minmax(0, 1fr) }
   .stage { grid-template-rows: min(86vw, 75dvh); height: auto }

@@ -71,7 +71,7 @@ def expect(what, found, wanted):
 
 def check_night(tab, scheme):
     rows = picture(tab, "document.querySelector('progress')")
-    middle = rows[len(rows) // 2]
+    middle = rows[len(rows) // 2][1:-1]  # The picture's margin has the bar's outline.
     filled = sum(contrast(color, middle[len(middle) // 2]) >= PLAIN for color in middle)
     expect(f"{scheme}: fifths of the night's bar", round(5 * filled / len(middle), 1), 1.0)
 

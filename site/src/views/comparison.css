@@ -23,3 +23,14 @@ li { height: 1.6rem }
 
 .axis div { grid-column: 2; position: relative; height: 1lh }
 .axis div span { position: absolute; translate: -50% }
+
+/* Forced colors wipe out any background that isn't one of the system's. */
+@media (forced-colors: active) {
+  .track { height: 1.25rem; outline: 1px solid GrayText }
+  .bar { background: Highlight }
+  .dot { background: CanvasText; outline: 1px solid Canvas }
+
+  /* Staggered dots hide neither a short bar nor each other. */
+  .dot:nth-child(even) { top: 25% }
+  .dot:nth-child(odd) { top: 75% }
+}
