@@ -19,6 +19,28 @@ test "a phone keeps the house in view from dusk to dawn" {
   expect shows_whole_house(tab)
 }
 
+fn lose_by_leaving(tab: BrowserTab) {
+  tab.tap("Stay a week")
+  for _ in 0..3 {
+    tab.tap("Lights out")
+    tab.reload()
+  }
+}
+
+fn scroll_down(tab: BrowserTab) {
+  tab.scroll_by(css(".panel"), 0.0, 2000.0)
+  expect not shows_whole_house(tab)
+}
+
+test "another night, from the summary of a week that I left, begins with the house in view" {
+  set_time_limit(120s)
+  tab = open_on_phone()
+  lose_by_leaving(tab)
+  scroll_down(tab)
+  tab.tap("Another night")
+  expect shows_whole_house(tab)
+}
+
 test "a finger can zoom in and catch a change, and dragging the house isn't a guess" {
   set_time_limit(120s)
   tab = open_on_phone()
