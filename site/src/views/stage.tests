@@ -1,5 +1,5 @@
 import test_tabs { BrowserTab, css, wait }
-import ../playing { open_night, open_on_phone, piece, skip_to_dawn }
+import ../playing { open_address, open_night, open_on_phone, piece, skip_to_dawn }
 
 with test_tabs
 
@@ -39,6 +39,65 @@ test "another night, from the summary of a week that I left, begins with the hou
   scroll_down(tab)
   tab.tap("Another night")
   expect shows_whole_house(tab)
+}
+
+type Way =
+  | stay_a_week
+  | another_night
+  | next_night
+  | leave_a_summary
+  | give_up
+  | back_to_the_week
+  | take_a_dare
+  | follow_another_tab
+  | reload_at_dusk
+  | reload_at_dawn
+
+fn press_each(tab: BrowserTab, labels: [Str]) {
+  for label in labels { tab.press_in(label, "enter") }
+}
+
+fn come_to_the_brink(tab: BrowserTab, way: Way) {
+  whole_night = ["Lights out", "Pause", "Skip to dawn"]
+  match way {
+    :stay_a_week | :reload_at_dusk => {}
+    :another_night | :reload_at_dawn => press_each(tab, whole_night)
+    :next_night => press_each(tab, ["Stay a week"] + whole_night)
+    :leave_a_summary => lose_by_leaving(tab)
+    :give_up | :follow_another_tab => tab.tap("Stay a week")
+    :back_to_the_week | :take_a_dare => {
+      tab.tap("Stay a week")
+      tab.visit("/?week=3")
+    }
+  }
+}
+
+fn bring_on_dusk(tab: BrowserTab, way: Way) {
+  match way {
+    :stay_a_week => tab.tap("Stay a week")
+    :another_night | :leave_a_summary => tab.tap("Another night")
+    :next_night => tab.tap("Next night")
+    :give_up => for label in ["Give up the week", "Give up"] { tab.tap(label) }
+    :back_to_the_week => tab.tap("Back to the week")
+    :take_a_dare => for label in ["Take the dare", "Give up"] { tab.tap(label) }
+    :follow_another_tab => press_each(open_address("/"), ["Give up the week", "Give up"])
+    :reload_at_dusk | :reload_at_dawn => tab.reload()
+  }
+}
+
+// The screen is short enough that every panel can be scrolled.
+test "whatever leads to a new dusk, it begins at the top of the page and zoomed out" {
+  set_time_limit(120s)
+  way = each(Way.all)
+  tab = open_on_phone()
+  tab.resize(375, 480)
+  whole = tab.bounding_box(css(".house"))
+  come_to_the_brink(tab, way)
+  tab.press_in("Zoom in", "enter")
+  scroll_down(tab)
+  bring_on_dusk(tab, way)
+  wait(1s)
+  expect tab.is_visible("Lights out") and tab.bounding_box(css(".house")) == whole
 }
 
 test "a finger can zoom in and catch a change, and dragging the house isn't a guess" {
