@@ -11,7 +11,7 @@ It's written in Stet, whose pages are experimental. It has only been tried in Ch
 
 ## Playing
 
-- **At dusk,** study the house for as long as you like, choose how hard he snores, and put the lights out.
+- **At dusk,** which always begins with the whole house in view, study it for as long as you like, choose how hard he snores, and put the lights out.
 - **At night,** which lasts 96 seconds, click whatever seems different, or go back from the Pause button with Shift+Tab and press Enter. A click counts for the furnishing that you pressed, even if a snore carries it off before you let go. One that's let go more than 24 pixels from where it began, across or up and down, is a drag, and no guess. A double click or tap is one guess at most: a press is ignored if it begins within half a second and 24 pixels, across and up and down, of where and when the last press that was a guess began. The box that a furnishing filled at dusk counts for it too, and rides on the snore, though nothing shows that it's there. Other bare wall is no guess, however near, and a finger counts exactly as a mouse does. On a touch screen you can pinch or use the buttons to zoom in. Clicking a furnishing that hasn't begun to change is a false alarm, and on a single night five of those wake him and end it. A pause hides the furnishings, and lets you skip to dawn.
 - **At dawn,** the night replays in one second with the house at rest, and a slider shows any moment of it. Each change has a frame, and a tag with your time. Charts compare your times by size and by floor, for tonight or for your last ten nights, which the browser keeps. A table shows every change, and its points.
 - **If the night ends early,** a change that no guess could yet have caught is "Not begun". It isn't a miss, and it's in no chart. The headline still counts out of nine, and the replay shows the whole night. A night in which nothing began is still one of your last ten, and nights that were saved with nine changes keep them all.

@@ -29,6 +29,9 @@ claim never uses Session.new except [tonight.held]
 claim before Session.new(number, plan) { identical(plan, deal(number)) }
 claim before Session.begin_again(_, number, plan, _) { identical(plan, deal(number)) }
 
+// Every later dusk comes by the one way that counts it, which is what brings the house into view.
+claim never uses Session.begin_again except [game.next_night]
+
 // The diary gets a night only as it ends, and what it gets is that night's figures.
 claim before diary.record(sightings) {
   Session.wake_up returned true and any tonight.advance(ended) returned _ {

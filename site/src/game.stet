@@ -25,6 +25,9 @@ pub var last_outcome: Outcome? = none
 // A dare that's waiting, because a week was under way when its link was opened.
 pub var offer: Dare? = none
 
+// One dusk can follow another, with the same number too, so only this tells them apart.
+pub var dusk_count = 1
+
 var chosen_snorer = if prefers_stillness() { Snorer.whiffler } else { Snorer.rumbler }
 
 // The device is asked again at each dusk, and whenever he falls asleep.
@@ -150,6 +153,7 @@ pub fn next_night() {
   var session = tonight.session
   if not session.begin_again(next, deal(next), patience) { return }
   tonight.advance(session)
+  @dusk_count += 1
   @last_outcome = none
   @offer = none
   @wants_stillness = prefers_stillness()

@@ -1,4 +1,5 @@
 // The house, and under it at dawn, the slider.
+import router
 import extra/zoomable { Zoomable }
 import ../game
 import ../pointer
@@ -18,16 +19,23 @@ pub view Stage() {
 
   // The button that moved the night on may have been a long way below the house.
   task keep_in_view {
-    restart on game.phase
+    restart on game.phase, game.dusk_count
 
     await next_draw()
     Window.scroll_to("stage")
   }
 
+  // After a reload, the router keeps scrolling back to where the old page was, until a link is
+  // followed. One to this very address adds nothing to the history.
+  task forget_old_scroll {
+    await next_draw()
+    if Href.on_this_site(router.url) is some(here) { router.push(here) }
+  }
+
   // The house itself doesn't hear a finger lift once the zoomable frame has begun to follow it.
   <div class="stage" id="stage" on.pointerup={pointer.lift(event)}>
     if @is_touched {
-      <Zoomable key={@is_dawn} label="A closer look" most={3.0} fills={true}>
+      <Zoomable key={(game.dusk_count, @is_dawn)} label="A closer look" most={3.0} fills={true}>
         <House time={@time} shows_marks={@shows_marks}/>
       </Zoomable>
     } else {

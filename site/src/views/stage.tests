@@ -22,7 +22,7 @@ test "a phone keeps the house in view from dusk to dawn" {
 fn lose_by_leaving(tab: BrowserTab) {
   tab.tap("Stay a week")
   for _ in 0..3 {
-    tab.tap("Lights out")
+    tab.press_in("Lights out", "enter")
     tab.reload()
   }
 }
