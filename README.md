@@ -7,12 +7,15 @@ It's written in Stet, whose pages are experimental. It has only been tried in Ch
     stet run --watch    # serves the page, and needs Node 22.15 or later
     stet prove          # proves the rules
     stet test           # runs the tests, some of which need Chromium
+    stet test --scripts # also checks high-contrast mode, and needs Python 3
     stet release        # writes the site to site/dist
 
 ## Playing
 
-- **At dusk,** which always begins with the whole house in view, study it for as long as you like, choose how hard he snores, and put the lights out.
-- **At night,** which lasts 96 seconds, click whatever seems different, or go back from the Pause button with Shift+Tab and press Enter. A click counts for the furnishing that you pressed, even if a snore carries it off before you let go. One that's let go more than 24 pixels from where it began, across or up and down, is a drag, and no guess. A double click or tap is one guess at most: a press is ignored if it begins within half a second and 24 pixels, across and up and down, of where and when the last press that was a guess began. The box that a furnishing filled at dusk counts for it too, and rides on the snore, though nothing shows that it's there. Other bare wall is no guess, however near, and a finger counts exactly as a mouse does. On a touch screen you can pinch or use the buttons to zoom in. Clicking a furnishing that hasn't begun to change is a false alarm, and on a single night five of those wake him and end it. A pause hides the furnishings, and lets you skip to dawn.
+- **At dusk,** study the house for as long as you like, choose how hard he snores, and put the lights out. Every new dusk begins at the top of the page and zoomed out, whatever led to it.
+- **At night,** which lasts 96 seconds, click whatever seems different, or go back from the Pause button with Shift+Tab and press Enter. On a touch screen you can pinch or use the buttons to zoom in. Clicking a furnishing that hasn't begun to change is a false alarm, and on a single night five of those wake him and end it. A pause hides the furnishings, and lets you skip to dawn.
+- **A click or a tap** counts for the furnishing that you pressed, even if a snore carries it off before you let go. The box that a furnishing filled at dusk counts for it too, and rides on the snore, though nothing shows that it's there. Other bare wall is no guess, however near, by finger as by mouse. Nor is a drag, which is a press that's let go more than 24 pixels from where it began, across or up and down.
+- **A double click or tap** is one guess at most. A press is ignored if it begins within **half a second and 24 pixels**, both across and up and down, of the start of the last press that was a guess. So a near miss can be put right at once.
 - **At dawn,** the night replays in one second with the house at rest, and a slider shows any moment of it. Each change has a frame, and a tag with your time. Charts compare your times by size and by floor, for tonight or for your last ten nights, which the browser keeps. A table shows every change, and its points.
 - **If the night ends early,** a change that no guess could yet have caught is "Not begun". It isn't a miss, and it's in no chart. The headline still counts out of nine, and the replay shows the whole night. A night in which nothing began is still one of your last ten, and nights that were saved with nine changes keep them all.
 
@@ -60,6 +63,8 @@ A week's summary, won or lost, offers "Dare a friend to this week". It copies a 
 - You're only ever said to have missed a change that you could have caught.
 - Each change is claimed once at most, wherever you click it, and a click on a changed furnishing's old place is never a false alarm.
 - A link always gives the same night.
+- A press counts only for the furnishing or old place that it began on, by mouse or by finger. Bare wall and a drag count for nothing.
+- One click, tap, double click or double tap is one guess at most, however the house moves.
 - A double tap on a furnishing is a guess, and may cost a false alarm. On a touch screen, the dusk panel says so, and that a pinch or the buttons will zoom.
 - A catch counts from the moment that a change begins, even if there's nothing to see yet.
 - "Size" is the furnishing's at full size, and not the change's. So a cello that loses its thin bow is "Large".
@@ -110,10 +115,23 @@ Only tested:
 
 - Dawn comes when the night is over or is skipped, and no sooner.
 - The page shows the same catches and false alarms after a pause, a hidden tab or a press of Mute.
-- A wrong guess costs a false alarm, unless the night is over. A double click or a held key costs just one.
-- A press counts for the furnishing that it began on, by mouse or by finger. One that's dragged off the furnishing, or that moves a zoomed house, doesn't count.
-- A press in a change's old place is a guess at it. That's tried in a snore on four nights, by mouse or by finger. The place gets no highlight or focus ring. That the pointer keeps its shape there has only been checked by hand.
-- The wall just outside an old place is no guess, by mouse or by finger. A tap counts for whatever a mouse would be on, which is tried round the furnishings' edges, zoomed in and not.
+- A wrong guess costs a false alarm, unless the night is over. A held key costs just one.
+
+### A press is one guess at most, at what it began on
+
+Proved (hand.stet), given what a press began on, where and when, and where it was let go:
+
+- It counts for what it began on or for nothing, and only once. Bare wall counts for nothing, and so does a press that's let go more than 24 pixels away, across or up and down.
+- After a press that's a guess, a second that begins within half a second and 24 pixels is none, whatever is under it.
+- Every other press on a furnishing or an old place counts.
+
+Only tested:
+
+- Finding what's under the pointer, and handing the browser's events to those rules. A tap counts for whatever a mouse would be on, which is tried round the furnishings' edges, zoomed in and not. Moving a zoomed house is no guess.
+- A press in a change's old place is a guess at it, and the wall just outside is none. That's tried in a snore on four nights, by mouse or by finger. The place gets no highlight or focus ring. That the pointer keeps its shape there has only been checked by hand.
+- A key, or a click that no press led to, as a screen reader's may be, goes round those rules and is a guess at its furnishing.
+
+Where that stops: touch and a screen reader's click are emulated, and a pen hasn't been tried. A browser may take a finger that moves less than 24 pixels for a scroll or a pan, and that's no guess either.
 
 ### Changes never overlap or hide one another
 
@@ -213,7 +231,7 @@ It's proved (round.stet, report.stet) that a change is missed exactly when it ha
 
 ### The rest
 
-Everything else is only tested: that a night has its nine changes and tells their stories truly, the snore, how the charts and the table are drawn, the slider, the layout on a phone, and the defaults for less motion. The page's figures are compared with ones worked out by hand for nights 1 and 2027. The tests check that each catch and false alarm makes its sound, and a win its fanfare, but nobody has listened to them. Showing a link that the browser won't copy has only been tried by hand, and for a week's link the refusal was faked.
+Everything else is only tested: that a night has its nine changes and tells their stories truly, the snore, how the charts and the table are drawn, the slider, the layout on a phone, that ten ways to a new dusk each bring the house into view, and the defaults for less motion. A page test can't force colors, so test/forced_colors.py does, and reads the pixels of the charts, the night's bar and the panel's other marks. The page's figures are compared with ones worked out by hand for nights 1 and 2027. The tests check that each catch and false alarm makes its sound, and a win its fanfare, but nobody has listened to them. Showing a link that the browser won't copy has only been tried by hand, and for a week's link the refusal was faked.
 
 ## The code
 
@@ -222,6 +240,7 @@ Everything else is only tested: that a night has its nine changes and tells thei
 | drawing, difference, change, plan, round, session | The rules, which know nothing of cottages or pages |
 | furnishings, rooms, look, art/ | The cottage's contents. Adding a furnishing or redrawing one would change the nights that links lead to, so don't |
 | score, days, week, dare | The rules of the score, of a week and of its link |
+| hand | The rules of which presses are guesses |
 | deal, twists | Making up a night, by proposing changes to the rules |
 | snore, report, tags | The bending of the house, the morning's figures, and where its tags go |
 | tonight, game, address, pointer, replay, diary, sound | The page's state |

@@ -1,5 +1,7 @@
 # Reviews
 
+Both bugs below have since been fixed, and the owner has answered all five questions. README.md has the rules.
+
 ## 2027-01-08, at fa19e0e
 
 One bug was found. The built page was played in Chromium, by mouse, keyboard and emulated touch, and not on a real phone.
