@@ -1,7 +1,7 @@
 import test_tabs { BrowserTab, css, open_tab, role, wait }
 import ./deal { deal }
 import ./playing {
-  clock_color, number_in, open_night, piece, skip_to_dawn, start_night, window_edge,
+  clock_color, figure, number_in, open_night, piece, skip_to_dawn, start_night, window_edge,
 }
 import ./wording { story_of }
 
@@ -141,6 +141,25 @@ test "a double click on something that hasn't changed is one false alarm" {
   expect tab.texts(css(".news")) == ["Nothing has happened to the cello so far. He stirs…"]
   expect tallies(tab) == ["0 of 9 caught", "1 of 5 false alarms"]
   expect tab.count(css(".rung")) == 1
+}
+
+test "a wrong guess is free for two seconds after a false alarm, and doesn't extend that time" {
+  tab = start_night()
+  for (pause, false_alarms) in [(1s, 1), (1500ms, 1), (1s, 2)] {
+    wait(pause)
+    tab.press_in("cat", "enter")
+    expect tallies(tab) == ["0 of 9 caught", "{false_alarms} of 5 false alarms"]
+  }
+}
+
+test "a change can be caught a second after it was a false alarm" {
+  tab = start_night()
+  for pause in [4s, 1s] {
+    wait(pause)
+    tab.press_in("alarm clock", "enter")
+  }
+
+  expect tallies(tab) == ["1 of 9 caught", "1 of 5 false alarms"] and figure(tab, "score") == "75"
 }
 
 test "five false alarms end the night, and the next one starts afresh" {

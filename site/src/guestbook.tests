@@ -56,6 +56,31 @@ test "leaving a night fails it, and can lose the week" {
   expect invitation(tab) == ["Stay a week", "Your best: 277"]
 }
 
+test "a week that was saved in mid-night keeps its earlier best apart from its total to beat" {
+  set_time_limit(120s)
+  tab = open_night()
+  tab.store(:local, "best", `{"total":500}`)
+  tab.store(
+    :local,
+    "week",
+    concat([
+      `{"nights":[{"day":"monday","number":1,"catches":3,"score":277,"outcome":"passed"}],`,
+      `"number":2,"ticket":7,"to_beat":500,"target":300}`,
+    ]).utf8(),
+  )
+  tab.visit("/")
+  expect standing(tab) == "Night no. 3, Tuesday, 4 catches, 2, 277, 300 to beat"
+  expect notices(tab) == [left_notice(2)] and tab.is_visible("Lights out")
+
+  fail_at_once(tab)
+  tab.click("Next night")
+  fail_at_once(tab)
+  expect summary(tab) == [
+    "The week is lost", "Total: 277", "You fell short of the dare by 23.", "Your best: 500",
+    "Monday 1 3 277 Passed", "Tuesday 2 0 0 Left", "Tuesday 3 0 0 Failed", "Tuesday 4 0 0 Failed",
+  ]
+}
+
 test "closing the page is leaving, even in a pause, and a link doesn't escape it" {
   set_time_limit(120s)
   tab = start_week()

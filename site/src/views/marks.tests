@@ -42,3 +42,14 @@ test "at night, nothing at all is drawn in front of the furnishings" {
   expect tab.count(css(".halo")) == 2 and tab.count(css(".house > :only-child > .piece")) == 43
   expect tab.count(css(".piece ~ :not(.piece)")) == 0
 }
+
+test "marks that I've switched off stay off at the next dawn" {
+  set_time_limit(120s)
+  tab = start_night()
+  skip_to_dawn(tab)
+  for label in ["Marks", "Another night", "Lights out"] { tab.click(label) }
+  skip_to_dawn(tab)
+  expect tab.count(css(".tag")) == 0
+  tab.click("Marks")
+  expect tab.count(css(".tag")) == 9
+}
