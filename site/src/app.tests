@@ -1,6 +1,6 @@
 import test_tabs { BrowserTab, css, open_tab, role, wait }
 import ./deal { deal }
-import ./playing {
+import ./helpers/playing {
   clock_color, figure, number_in, open_night, piece, skip_to_dawn, start_night, window_edge,
 }
 import ./wording { story_of }

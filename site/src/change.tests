@@ -1,4 +1,4 @@
-import ./samples { accepted, black, proposal, square }
+import ./helpers/samples { accepted, black, proposal, square }
 
 test "a change is accepted from 400 square units up" {
   // The square is 30 units tall, so moving it by 6 alters 360, and moving it by 9 alters 540.

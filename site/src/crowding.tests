@@ -6,7 +6,7 @@ import ./geometry { Bounds, to_units }
 import ./look { Look, draw }
 import ./night { Time }
 import ./plan
-import ./playing { number_in, open_night, piece }
+import ./helpers/playing { number_in, open_night, piece }
 import ./snore { Breath, Matrix, Snorer, breath_at }
 
 // A box, and the matrix that it rides on.

@@ -1,7 +1,7 @@
 // Opening a link to a week.
 import test_tabs { BrowserTab, css, open_tab }
-import ./playing { figure, open_address }
-import ./staying {
+import ./helpers/playing { figure, open_address }
+import ./helpers/staying {
   fail_at_once, invitation, lose, pass_quickly, reach_tuesday, standing, summary, tuesday, verdict,
 }
 

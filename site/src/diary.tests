@@ -1,5 +1,5 @@
 import test_tabs { BrowserTab, css, role, wait }
-import ./playing { catch_four, skip_to_dawn, start_night }
+import ./helpers/playing { catch_four, skip_to_dawn, start_night }
 
 with test_tabs
 

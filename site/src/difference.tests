@@ -1,5 +1,5 @@
 import ./color { rgb }
-import ./samples { black, square, white }
+import ./helpers/samples { black, square, white }
 
 test "a repainted square differs all over" {
   expect changed_area(square(0, 0, 300), square(0, 0, 300, rgb(0x2040c0)), black) == 900

@@ -1,5 +1,5 @@
 import ./color { rgb }
-import ./samples { black, square }
+import ./helpers/samples { black, square }
 
 test "the bounds are the smallest box round every shape" {
   both = Drawing { shapes: square(10, 20, 30).shapes + square(100, 5, 10).shapes }

@@ -1,7 +1,7 @@
 // Nights that end before all of their changes have begun.
 import test_tabs { BrowserTab, css, wait }
 import ./deal { deal }
-import ./playing { skip_to_dawn, start_night }
+import ./helpers/playing { skip_to_dawn, start_night }
 import ./round { Round }
 import ./wording { story_of }
 

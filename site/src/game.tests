@@ -2,7 +2,7 @@
 import test_tabs { BrowserTab, becomes_true, css, open_blank_tab, wait }
 import ./drawing { Drawing }
 import ./geometry { to_units }
-import ./playing { open_night, piece, skip_to_dawn, start_night }
+import ./helpers/playing { open_night, piece, skip_to_dawn, start_night }
 
 with test_tabs
 

@@ -1,7 +1,7 @@
 // Coming back to a week.
-import test_tabs { css, open_blank_tab, open_tab, wait }
-import ./playing { figure, open_night, skip_to_dawn }
-import ./staying {
+import test_tabs { css, open_tab, wait }
+import ./helpers/playing { figure, open_night, skip_to_dawn }
+import ./helpers/staying {
   catch_quickly, fail_at_once, invitation, left_notice, notices, pass_monday, reach_tuesday,
   standing, start_week, summary, tuesday,
 }

@@ -1,4 +1,4 @@
-import ./samples { accepted, square }
+import ./helpers/samples { accepted, square }
 
 // Three squares in a row, each 300 ticks wide.
 fn house() -> Plan { Plan(List.filled_by(3, item => square(item * 2000, 0, 300))) }

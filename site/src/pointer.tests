@@ -3,7 +3,7 @@ import random
 import test_tabs { BoundingBox, BrowserTab, css, wait }
 import ./deal { deal }
 import ./furnishings { Furnishing }
-import ./playing { figure, open_night, open_on_phone, piece }
+import ./helpers/playing { figure, open_night, open_on_phone, piece }
 
 with test_tabs
 

@@ -1,5 +1,5 @@
 import test_tabs { BrowserTab, becomes_true, css, wait }
-import ./playing {
+import ./helpers/playing {
   catch_four, clock_color, number_in, piece, skip_to_dawn, start_night, window_edge,
 }
 

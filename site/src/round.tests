@@ -1,4 +1,4 @@
-import ./samples { accepted, square }
+import ./helpers/samples { accepted, square }
 
 // Of three squares, the first changes from 1 s and the second from 30 s. The third stays still.
 fn sample_round() -> Round {

@@ -1,5 +1,5 @@
 import test_tabs { css, wait }
-import ./playing { figure, skip_to_dawn, start_night }
+import ./helpers/playing { figure, skip_to_dawn, start_night }
 import ./wording { seconds_text }
 
 expect [1, 949, 950, 1949, 1950, 10_000, 95_999].map(delay => points_after(delay))

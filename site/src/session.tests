@@ -1,4 +1,4 @@
-import ./samples { accepted, square }
+import ./helpers/samples { accepted, square }
 
 type Item = Size where it < 3
 type Step = fall_asleep | pause | wait(seconds: u8) | guess(Item) | wake_up | begin_again(Patience)

@@ -1,5 +1,5 @@
 import test_tabs { BrowserTab, css, open_tab, wait }
-import ./staying { pass_quickly, save_week_at_sunday }
+import ./helpers/staying { pass_quickly, save_week_at_sunday }
 
 type FakeSpeaker {}
 

@@ -1,6 +1,6 @@
 import test_tabs { BrowserTab, css, open_blank_tab, wait }
-import ./playing { figure, number_in, open_night, skip_to_dawn }
-import ./staying {
+import ./helpers/playing { figure, number_in, open_night, skip_to_dawn }
+import ./helpers/staying {
   catch_quickly, fail_at_once, invitation, pass_monday, pass_quickly, reach_tuesday, result,
   standing, start_week, tuesday,
 }

@@ -1,10 +1,10 @@
 // One week, in several tabs at once.
 import json
-import test_tabs { BrowserTab, open_tab, wait }
-import ./playing { open_night, skip_to_dawn }
-import ./staying {
-  catch_quickly, fail_at_once, invitation, left_notice, notices, pass_quickly, reach_tuesday,
-  result, standing, start_week, summary,
+import test_tabs { BrowserTab, open_tab }
+import ./helpers/playing { open_night, skip_to_dawn }
+import ./helpers/staying {
+  catch_quickly, fail_at_once, invitation, left_notice, notices, reach_tuesday, result, standing,
+  start_week, summary,
 }
 import ./week { Week }
 

@@ -1,5 +1,5 @@
 import ./deal { deal }
-import ./samples { accepted, square }
+import ./helpers/samples { accepted, square }
 
 // A square that moves 30 units to the right, so that its reach is 60 wide and 30 tall.
 fn slide(item: Size, x: Int, y: Int) -> Change {

@@ -1,7 +1,7 @@
 import json
 import ./dare { query_for }
 import ./plan { Plan }
-import ./samples { accepted, square }
+import ./helpers/samples { accepted, square }
 
 // Of ten squares, all but the last change from the start.
 fn sample_plan() -> Plan {

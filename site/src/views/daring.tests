@@ -1,6 +1,6 @@
 import test_tabs { BrowserTab, css, open_tab, wait }
-import ../playing { open_address, open_night, open_on_phone, skip_to_dawn }
-import ../staying {
+import ../helpers/playing { open_address, open_night, open_on_phone, skip_to_dawn }
+import ../helpers/staying {
   fail_at_once, lose, pass_quickly, save_week_at_sunday, standing, start_week, verdict,
 }
 

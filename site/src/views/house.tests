@@ -1,7 +1,7 @@
 import test_tabs { BrowserTab, css, wait }
 import ../bulk { bulk_of }
 import ../furnishings { Furnishing }
-import ../playing { open_night, open_on_phone, piece, start_night }
+import ../helpers/playing { open_night, open_on_phone, piece, start_night }
 
 with test_tabs
 

@@ -1,7 +1,7 @@
 import test_tabs { BoundingBox, css, wait }
 import ../deal { deal }
 import ../furnishings { Furnishing }
-import ../playing { piece, skip_to_dawn, start_night }
+import ../helpers/playing { piece, skip_to_dawn, start_night }
 
 with test_tabs
 

@@ -1,6 +1,6 @@
 import test_tabs { BrowserTab, css }
-import ../playing { open_address, skip_to_dawn }
-import ../staying {
+import ../helpers/playing { open_address, skip_to_dawn }
+import ../helpers/staying {
   catch_quickly, fail_at_once, invitation, left_notice, notices, reach_tuesday, standing,
   start_week, tuesday,
 }

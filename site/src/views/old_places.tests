@@ -5,7 +5,7 @@ import ../deal { deal }
 import ../furnishings { Furnishing }
 import ../geometry { Bounds, Point, to_units }
 import ../plan { Plan }
-import ../playing { open_night, open_on_phone, piece, skip_to_dawn }
+import ../helpers/playing { open_night, open_on_phone, piece, skip_to_dawn }
 import ../snore { breath_at }
 
 with test_tabs

@@ -1,7 +1,7 @@
 // What shows without scrolling, at 390 by 760.
 import test_tabs { BoundingBox, BrowserTab, css, wait }
-import ../playing { open_on_phone, skip_to_dawn }
-import ../staying { catch_quickly, save_week_at_sunday }
+import ../helpers/playing { open_on_phone, skip_to_dawn }
+import ../helpers/staying { catch_quickly, save_week_at_sunday }
 
 with test_tabs
 

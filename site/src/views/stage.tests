@@ -1,5 +1,5 @@
 import test_tabs { BrowserTab, css, wait }
-import ../playing { open_address, open_night, open_on_phone, piece, skip_to_dawn }
+import ../helpers/playing { open_address, open_night, open_on_phone, piece, skip_to_dawn }
 
 with test_tabs
 

@@ -1,6 +1,6 @@
 import test_tabs { css }
-import ../playing { figure, open_night }
-import ../staying {
+import ../helpers/playing { figure, open_night }
+import ../helpers/staying {
   invitation, lose, pass_quickly, result, save_week_at_sunday, start_week, summary,
 }
 

@@ -1,9 +1,9 @@
 // Plain drawings for the tests of the rules.
-import ./change { Change, Proposal }
-import ./color { Color, rgb }
-import ./drawing { Drawing, Shape }
-import ./geometry { Point }
-import ./night { Start }
+import ../change { Change, Proposal }
+import ../color { Color, rgb }
+import ../drawing { Drawing, Shape }
+import ../geometry { Point }
+import ../night { Start }
 
 pub const black = rgb(0x000000)
 pub const white = rgb(0xffffff)
