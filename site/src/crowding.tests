@@ -3,10 +3,10 @@ import test_tabs { BrowserTab, wait }
 import ./deal { deal }
 import ./furnishings { Furnishing }
 import ./geometry { Bounds, to_units }
+import ./helpers/playing { number_in, open_night, piece }
 import ./look { Look, draw }
 import ./night { Time }
 import ./plan
-import ./helpers/playing { number_in, open_night, piece }
 import ./snore { Breath, Matrix, Snorer, breath_at }
 
 // A box, and the matrix that it rides on.

@@ -6,8 +6,8 @@ import ./bulk { bulk_of }
 import ./deal { deal }
 import ./drawing { Drawing }
 import ./furnishings { Furnishing }
-import ./plan { Plan }
 import ./helpers/playing { skip_to_dawn, start_night }
+import ./plan { Plan }
 import ./wording { story_of }
 
 // A line for each of nights 1 to 200. If one stops matching, mend the code and not this file.

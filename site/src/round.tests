@@ -1,12 +1,7 @@
-import ./helpers/samples { accepted, square }
+import ./helpers/samples { row_of }
 
 // Of three squares, the first changes from 1 s and the second from 30 s. The third stays still.
-fn sample_round() -> Round {
-  var plan = Plan(List.filled_by(3, item => square(item * 2000, 0, 300)))
-  _ = plan.admit(accepted(0, square(0, 0, 300), square(500, 0, 300), start: 1000))
-  _ = plan.admit(accepted(1, square(2000, 0, 300), square(2500, 0, 300), start: 30_000))
-  Round(plan)
-}
+fn sample_round() -> Round { Round(row_of(3, starts: [1000, 30_000])) }
 
 test "a change is claimed once, and keeps its first time" {
   var round = sample_round()

@@ -1,19 +1,10 @@
-import ./helpers/samples { accepted, square }
+import ./helpers/samples { row_of }
 
 type Item = Size where it < 3
 type Step = fall_asleep | pause | wait(seconds: u8) | guess(Item) | wake_up | begin_again(Patience)
 
 // Of three squares, the first changes from 1 s and the second from 30 s. The third stays still.
 const starts = [1000, 30_000]
-
-fn sample_plan() -> Plan {
-  var plan = Plan(List.filled_by(3, item => square(item * 2000, 0, 300)))
-  for item, start in starts {
-    _ = plan.admit(accepted(item, plan.dusk[item], square(item * 2000 + 500, 0, 300), start))
-  }
-
-  plan
-}
 
 // The game as README.md tells it.
 data Model {
@@ -37,7 +28,7 @@ fn Model.guess(edit self, item: Item) {
 }
 
 test "a session agrees with a plain model of the game" (steps: List<Step>) {
-  plan = sample_plan()
+  plan = row_of(3, starts)
   var session = Session(1, plan), model = Model {}
   for step in steps {
     match step {
@@ -76,11 +67,11 @@ test "a session agrees with a plain model of the game" (steps: List<Step>) {
 }
 
 test "another night can't begin until this one has ended" {
-  var session = Session(1, sample_plan())
+  var session = Session(1, row_of(3, starts))
   session.fall_asleep()
   if each(true, false) { session.pause() }
   expect not session.begin_again(2, Plan([]))
   expect session.wake_up() and not session.wake_up()
-  expect session.round.plan == sample_plan()
+  expect session.round.plan == row_of(3, starts)
   expect session.begin_again(2, Plan([]))
 }

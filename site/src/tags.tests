@@ -2,24 +2,24 @@ import ./deal { deal }
 import ./helpers/samples { accepted, square }
 
 // A square that moves 30 units to the right, so that its reach is 60 wide and 30 tall.
-fn slide(item: Size, x: Int, y: Int) -> Change {
+fn step_right(item: Size, x: Int, y: Int) -> Change {
   accepted(item, square(x, y, 300), square(x + 300, y, 300))
 }
 
 test "a tag goes under its change, or over it if another change is in the way" {
-  expect place_tags([slide(0, 0, 0), slide(1, 0, 340)]) == [
+  expect place_tags([step_right(0, 0, 0), step_right(1, 0, 340)]) == [
     Bounds { left: -40, top: -260, right: 640, bottom: -20 },
     Bounds { left: -40, top: 660, right: 640, bottom: 900 },
   ]
 }
 
 test "a tag keeps away from another change that it would seem to belong to" {
-  expect place_tags([slide(0, 0, 0), slide(1, 0, 600)])[0]?.bottom == -20
-  expect place_tags([slide(0, 0, 0), slide(1, 0, 640)])[0]?.top == 320
+  expect place_tags([step_right(0, 0, 0), step_right(1, 0, 600)])[0]?.bottom == -20
+  expect place_tags([step_right(0, 0, 0), step_right(1, 0, 640)])[0]?.top == 320
 }
 
 test "a change that's hemmed in goes without a tag" {
-  grid = List.filled_by(9, i => slide(i, i % 3 * 640, i / 3 * 340))
+  grid = List.filled_by(9, i => step_right(i, i % 3 * 640, i / 3 * 340))
   expect place_tags(grid)[4] is none and place_tags([]) == []
 }
 

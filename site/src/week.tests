@@ -1,19 +1,9 @@
 import json
 import ./dare { query_for }
-import ./plan { Plan }
-import ./helpers/samples { accepted, square }
+import ./helpers/samples { row_of }
 
 // Of ten squares, all but the last change from the start.
-fn sample_plan() -> Plan {
-  var plan = Plan(List.filled_by(10, item => square(item * 2000, 0, 300)))
-  for item in 0..9 {
-    _ = plan.admit(accepted(item, plan.dusk[item], square(item * 2000 + 500, 0, 300)))
-  }
-
-  plan
-}
-
-const nine_changes = sample_plan()
+const nine_changes = row_of(10, starts: [0; 9])
 
 // Each catch earns 99, and the false alarms come after them.
 fn Week.play(edit self, catches: Int, alarms: Int = 0) {

@@ -4,8 +4,8 @@ import ../change { Change }
 import ../deal { deal }
 import ../furnishings { Furnishing }
 import ../geometry { Bounds, Point, to_units }
-import ../plan { Plan }
 import ../helpers/playing { open_night, open_on_phone, piece, skip_to_dawn }
+import ../plan { Plan }
 import ../snore { breath_at }
 
 with test_tabs
