@@ -1,13 +1,12 @@
 import test_tabs { BrowserTab, css, open_tab, role, wait }
 import ./deal { deal }
 import ./helpers/playing {
-  clock_color, figure, number_in, open_night, piece, skip_to_dawn, start_night, window_edge,
+  clock_color, figure, number_in, open_night, piece, skip_to_dawn, start_night, tallies,
+  window_edge,
 }
 import ./wording { story_of }
 
 with test_tabs
-
-fn tallies(tab: BrowserTab) -> List<Text> { tab.texts(css(".panel h3")) }
 
 fn chimney(tab: BrowserTab) -> Text? {
   tab.attribute(css(".building polygon:first-child"), "points")

@@ -1,9 +1,7 @@
-import test_tabs { BrowserTab, css, role, wait }
-import ./helpers/playing { catch_four, skip_to_dawn, start_night }
+import test_tabs { BrowserTab, role, wait }
+import ./helpers/playing { catch_four, chart, skip_to_dawn, start_night }
 
 with test_tabs
-
-fn by_size(tab: BrowserTab) -> List<Text> { tab.texts(css("figure[aria-label$='size'] li")) }
 
 test "nights are added up, even from two tabs that play at once" {
   set_time_limit(120s)
@@ -14,10 +12,10 @@ test "nights are added up, even from two tabs that play at once" {
   expect tab.count(role(:tab)) == 0
   skip_to_dawn(other)
 
-  expect by_size(other) == ["Large 2.0 s 1/2", "Medium – 0/1", "Small – 0/2"]
+  expect chart(other, "size") == ["Large 2.0 s 1/2", "Medium – 0/1", "Small – 0/2"]
   for either in [tab, other] {
     either.click("Last 2 nights")
-    expect by_size(either) == ["Large 6.0 s 3/4", "Medium – 0/2", "Small 4.8 s 2/4"]
+    expect chart(either, "size") == ["Large 6.0 s 3/4", "Medium – 0/2", "Small 4.8 s 2/4"]
   }
 }
 
@@ -35,7 +33,7 @@ test "only the latest ten nights are kept" {
 
   skip_to_dawn(tab)
   tab.click("Last 10 nights")
-  expect by_size(tab) == ["Large – 0/10", "Medium – 0/0", "Small – 0/0"]
+  expect chart(tab, "size") == ["Large – 0/10", "Medium – 0/0", "Small – 0/0"]
 }
 
 // Works each control in turn, and looks at the browser's storage after each.
@@ -79,7 +77,7 @@ test "dawn still comes if the diary is damaged or can't be saved" {
 
   wait(5s)
   skip_to_dawn(tab)
-  expect by_size(tab) == ["Large – 0/1", "Medium – 0/0", "Small – 0/1"]
+  expect chart(tab, "size") == ["Large – 0/1", "Medium – 0/0", "Small – 0/1"]
 }
 
 // The page once saved this for a night that ended after 2 seconds, with the stove caught.
@@ -95,7 +93,7 @@ test "a night that was saved with all nine changes still counts them all" {
   tab = start_night()
   tab.store(:local, "diary", older_diary.utf8())
   skip_to_dawn(tab)
-  expect by_size(tab) == ["Large – 0/0", "Medium – 0/0", "Small – 0/0"]
+  expect chart(tab, "size") == ["Large – 0/0", "Medium – 0/0", "Small – 0/0"]
   tab.click("Last 2 nights")
-  expect by_size(tab) == ["Large 2.0 s 1/3", "Medium – 0/3", "Small – 0/3"]
+  expect chart(tab, "size") == ["Large 2.0 s 1/3", "Medium – 0/3", "Small – 0/3"]
 }

@@ -1,7 +1,7 @@
 // Nights that end before all of their changes have begun.
 import test_tabs { BrowserTab, css, wait }
 import ./deal { deal }
-import ./helpers/playing { skip_to_dawn, start_night }
+import ./helpers/playing { chart, skip_to_dawn, start_night }
 import ./round { Round }
 import ./wording { story_of }
 
@@ -9,8 +9,6 @@ with test_tabs
 
 const tags = css(".mark text")
 const table_times = css(".ledger tbody tr > :nth-last-child(2)")
-
-fn chart(tab: BrowserTab, by: Str) -> List<Text> { tab.texts(css("figure[aria-label$='{by}'] li")) }
 
 fn not_begun(count: Size) -> List<Text> { List.filled(count, Text("Not begun")) }
 

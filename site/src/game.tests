@@ -2,11 +2,9 @@
 import test_tabs { BrowserTab, becomes_true, css, open_blank_tab, wait }
 import ./drawing { Drawing }
 import ./geometry { to_units }
-import ./helpers/playing { open_night, piece, skip_to_dawn, start_night }
+import ./helpers/playing { chart, open_night, piece, skip_to_dawn, start_night }
 
 with test_tabs
-
-fn chart(tab: BrowserTab, by: Str) -> List<Text> { tab.texts(css("figure[aria-label$='{by}'] li")) }
 
 // This also notices if a link stops leading to the night that it used to.
 test "night 2027's figures are those that were worked out by hand" {

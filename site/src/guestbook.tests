@@ -1,6 +1,6 @@
 // Coming back to a week.
-import test_tabs { css, open_tab, wait }
-import ./helpers/playing { figure, open_night, skip_to_dawn }
+import test_tabs { open_tab, wait }
+import ./helpers/playing { figure, open_night, skip_to_dawn, tallies }
 import ./helpers/staying {
   catch_quickly, fail_at_once, invitation, left_notice, notices, pass_monday, reach_tuesday,
   standing, start_week, summary, tuesday,
@@ -102,7 +102,7 @@ test "a link gives a single night, which leaves the week as it was" {
   for label in ["Foghorn", "Lights out"] { tab.click(label) }
   wait(1s)
   tab.press_in("basin", "enter")
-  expect tab.texts(css(".panel h3")) == ["1 of 9 caught", "0 of 5 false alarms"]
+  expect tallies(tab) == ["1 of 9 caught", "0 of 5 false alarms"]
   match each("reload", "finish", "go on") {
     "reload" => tab.reload()
     "finish" => skip_to_dawn(tab)

@@ -3,7 +3,7 @@ import random
 import test_tabs { BoundingBox, BrowserTab, css, wait }
 import ./deal { deal }
 import ./furnishings { Furnishing }
-import ./helpers/playing { figure, open_night, open_on_phone, piece }
+import ./helpers/playing { figure, open_night, open_on_phone, piece, tallies }
 
 with test_tabs
 
@@ -28,20 +28,18 @@ fn tap_at(tab: BrowserTab, target: Str, x: F64, y: F64) {
   tab.finger_up()
 }
 
-fn tallies(tab: BrowserTab) -> Text { tab.texts(css(".panel h3")).join(", ") }
-
 test "a tap on the wall by the stove or the armchair, or on the roof, is no guess" {
   set_time_limit(120s)
   tab = play_until(12s, open_phone())
   for (x, y) in [(-333.0, -50.0), (112.0, -140.0), (-232.0, -685.0)] { tap_at(tab, house, x, y) }
-  expect tallies(tab) == "0 of 9 caught, 0 of 5 false alarms"
+  expect tallies(tab) == ["0 of 9 caught", "0 of 5 false alarms"]
 }
 
 test "a tap just inside the stove catches it" {
   set_time_limit(120s)
   tab = play_until(12100ms, open_phone())
   tap_at(tab, house, -345.0, -50.0)
-  expect tallies(tab) == "1 of 9 caught, 0 of 5 false alarms" and figure(tab, "score") == "88"
+  expect tallies(tab) == ["1 of 9 caught", "0 of 5 false alarms"] and figure(tab, "score") == "88"
 }
 
 // A pixel that's a little inside or outside one of the box's sides.
@@ -93,7 +91,7 @@ test "a finger counts for what a mouse would be on, or for nothing, zoomed in or
     wait(1s)
   }
 
-  expect tallies(tab).ends_with("0 of 5 false alarms")
+  expect tallies(tab).last() == "0 of 5 false alarms"
 }
 
 fn drag(tab: BrowserTab, from: (F64, F64), to: (F64, F64)) {
@@ -108,9 +106,9 @@ test "a drag within the wardrobe or the stove is no guess, but a wobble is" {
   tab = play_until(12s, open_night())
   drag(tab, (150.0, 420.0), (150.0, 480.0))
   drag(tab, (120.0, 690.0), (180.0, 690.0))
-  expect tallies(tab) == "0 of 9 caught, 0 of 5 false alarms"
+  expect tallies(tab) == ["0 of 9 caught", "0 of 5 false alarms"]
   drag(tab, (150.0, 420.0), (150.0, 440.0))
-  expect tallies(tab) == "0 of 9 caught, 1 of 5 false alarms"
+  expect tallies(tab) == ["0 of 9 caught", "1 of 5 false alarms"]
 }
 
 // The longest drag ends on the wardrobe if it's downward, and otherwise on something else.
@@ -120,7 +118,7 @@ test "a press counts exactly when it's let go within 24 pixels, whichever way it
   (across, down) = each((1.0, 0.0), (-1.0, 0.0), (0.0, 1.0), (0.0, -1.0), (1.0, 1.0))
   for (length, false_alarms) in [(70.0, 0), (25.0, 0), (24.0, 1)] {
     drag(tab, (150.0, 420.0), (150.0 + across * length, 420.0 + down * length))
-    expect tallies(tab) == "0 of 9 caught, {false_alarms} of 5 false alarms"
+    expect tallies(tab) == ["0 of 9 caught", "{false_alarms} of 5 false alarms"]
   }
 }
 
@@ -130,7 +128,7 @@ test "a tap that wobbles from one furnishing toward the next counts for the firs
   tab.finger_down(house, -345.0, -50.0)
   tab.finger_move(house, -305.0, -50.0)
   tab.finger_up()
-  expect tallies(tab) == "1 of 9 caught, 0 of 5 false alarms"
+  expect tallies(tab) == ["1 of 9 caught", "0 of 5 false alarms"]
 }
 
 test "a tap in the middle of a mouse's drag doesn't make the drag a guess" {
@@ -141,7 +139,7 @@ test "a tap in the middle of a mouse's drag doesn't make the drag a guess" {
   tap_at(tab, house, -345.0, -50.0)
   tab.point_at(stage, 150.0, 480.0)
   tab.pointer_up()
-  expect tallies(tab) == "1 of 9 caught, 0 of 5 false alarms"
+  expect tallies(tab) == ["1 of 9 caught", "0 of 5 false alarms"]
 }
 
 test "a screen reader's click is a guess, in sight or not, whatever was pressed before it" {
@@ -152,7 +150,7 @@ test "a screen reader's click is a guess, in sight or not, whatever was pressed 
   tab.finger_move(stage, 140.0, 200.0)
   tab.finger_up()
   for label in ["stove", "nightstand", "lamp"] { tab.fire_event(piece(label), "click") }
-  expect tallies(tab) == "1 of 9 caught, 2 of 5 false alarms"
+  expect tallies(tab) == ["1 of 9 caught", "2 of 5 false alarms"]
 }
 
 type Pointer = mouse | finger
@@ -183,7 +181,7 @@ test "a double click or tap is one false alarm, though the lamp sinks under its 
   (pointer, x, y) = each((Pointer.mouse, 211.0, 478.0), (:finger, 92.0, 201.0))
   tab = start_sinking(if pointer == :mouse { open_night() } else { open_phone() })
   for _ in 0..2 { press_briefly(tab, pointer, x, y) }
-  expect tallies(tab) == "0 of 9 caught, 1 of 5 false alarms"
+  expect tallies(tab) == ["0 of 9 caught", "1 of 5 false alarms"]
   expect tab.has_text(css(".news"), "Nothing has happened to the nightstand")
 }
 
@@ -191,7 +189,7 @@ test "a double click that catches the nightstand isn't fined for the lamp" {
   set_time_limit(120s)
   tab = start_sinking(open_night(3))
   for _ in 0..2 { press_briefly(tab, :mouse, 216.0, 478.0) }
-  expect tallies(tab) == "1 of 9 caught, 0 of 5 false alarms" and figure(tab, "score") == "98"
+  expect tallies(tab) == ["1 of 9 caught", "0 of 5 false alarms"] and figure(tab, "score") == "98"
   expect tab.texts(css(".news")) == ["You caught the nightstand!"]
 }
 
@@ -201,7 +199,7 @@ test "taps that are a second apart are separate guesses" {
   tab.tap(piece("nightstand"))
   wait(1s)
   tab.tap(piece("lamp"))
-  expect tallies(tab) == "0 of 9 caught, 2 of 5 false alarms"
+  expect tallies(tab) == ["0 of 9 caught", "2 of 5 false alarms"]
 }
 
 test "clicks that are far apart are separate guesses, however quick" {
@@ -209,5 +207,5 @@ test "clicks that are far apart are separate guesses, however quick" {
   tab = start_sinking(open_night())
   press_briefly(tab, :mouse, 211.0, 478.0)
   tab.click(piece("cat"))
-  expect tallies(tab) == "0 of 9 caught, 2 of 5 false alarms"
+  expect tallies(tab) == ["0 of 9 caught", "2 of 5 false alarms"]
 }

@@ -1,9 +1,8 @@
 import test_tabs { BrowserTab, css, wait }
-import ./helpers/playing { catch_four, skip_to_dawn, start_night }
+import ./helpers/playing { catch_four, chart, in_chart, skip_to_dawn, start_night }
 
 with test_tabs
 
-fn chart(by: Str, inside: Str) -> Text { css("figure[aria-label$='{by}'] {inside}") }
 fn style_of(tab: BrowserTab, target: Str) -> Text { tab.attribute(target, "style") else "" }
 
 test "dawn compares the detection times by size and by floor" {
@@ -11,15 +10,14 @@ test "dawn compares the detection times by size and by floor" {
   tab = catch_four()
   expect tab.texts(css(".verdict"))
     == ["4 of 9 caught You watched until 11:40 pm, with no false alarms."]
-  expect tab.texts(chart("size", "li")) == ["Large 8.0 s 2/2", "Medium – 0/1", "Small 4.8 s 2/2"]
-  expect tab.texts(chart("floor", "li"))
-    == ["Attic 2.0 s 1/1", "Upstairs 6.8 s 2/3", "Downstairs 10.0 s 1/1"]
+  expect chart(tab, "size") == ["Large 8.0 s 2/2", "Medium – 0/1", "Small 4.8 s 2/2"]
+  expect chart(tab, "floor") == ["Attic 2.0 s 1/1", "Upstairs 6.8 s 2/3", "Downstairs 10.0 s 1/1"]
 
   // The large ones took 10 and 6 of the night's 96 seconds.
-  expect style_of(tab, chart("size", "li:first-child .bar")).contains("8.3%")
-  expect style_of(tab, chart("size", ".dot[title='10.0 s']")).contains("10.4%")
-  expect style_of(tab, chart("size", ".dot[title='6.0 s']")).contains("6.3%")
-  expect tab.count(chart("size", ".dot")) == 4 and tab.count(chart("size", ".bar")) == 2
+  expect style_of(tab, in_chart("size", "li:first-child .bar")).contains("8.3%")
+  expect style_of(tab, in_chart("size", ".dot[title='10.0 s']")).contains("10.4%")
+  expect style_of(tab, in_chart("size", ".dot[title='6.0 s']")).contains("6.3%")
+  expect tab.count(in_chart("size", ".dot")) == 4 and tab.count(in_chart("size", ".bar")) == 2
 
   // The curtains changed more, but they were caught. So did the round window, but it hadn't begun.
   expect tab.has_text(css(".biggest-miss"), "The basin turned from green to yellow.")
@@ -33,7 +31,7 @@ test "a night with no catches has no averages" {
   skip_to_dawn(tab)
   expect tab.texts(css(".verdict"))
     == ["0 of 9 caught You watched until 1:05 am, with 1 false alarm."]
-  expect tab.texts(chart("size", "li")) == ["Large – 0/3", "Medium – 0/3", "Small – 0/3"]
+  expect chart(tab, "size") == ["Large – 0/3", "Medium – 0/3", "Small – 0/3"]
   expect tab.has_text(css(".biggest-miss"), "The curtains drew themselves shut.")
 }
 

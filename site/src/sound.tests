@@ -1,4 +1,5 @@
-import test_tabs { BrowserTab, css, open_tab, wait }
+import test_tabs { BrowserTab, open_tab, wait }
+import ./helpers/playing { tallies }
 import ./helpers/staying { pass_quickly, save_week_at_sunday }
 
 type FakeSpeaker {}
@@ -47,7 +48,7 @@ test "after any guesses, there's been a thud for each false alarm and a chime fo
   for pause in [1s, each(500ms, 2500ms), 2500ms] {
     wait(pause)
     tab.press_in(each("stove", "alarm clock", "cat"), "enter")
-    expect tab.texts(css(".panel h3")) == ["{chimes()} of 9 caught", "{thuds()} of 5 false alarms"]
+    expect tallies(tab) == ["{chimes()} of 9 caught", "{thuds()} of 5 false alarms"]
   }
 }
 

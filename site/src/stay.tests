@@ -1,5 +1,5 @@
 import test_tabs { BrowserTab, css, open_blank_tab, wait }
-import ./helpers/playing { figure, number_in, open_night, skip_to_dawn }
+import ./helpers/playing { figure, number_in, open_night, skip_to_dawn, tallies }
 import ./helpers/staying {
   catch_quickly, fail_at_once, invitation, pass_monday, pass_quickly, reach_tuesday, result,
   standing, start_week, tuesday,
@@ -56,7 +56,7 @@ test "waking him fails a night that had reached its goal" {
   wait(2750ms)
   expect (number_in(tab, css(".mouth"), "ry") - gape).abs() < 0.3
   for label in ["cat", "wardrobe", "fern"] { tab.press_in(label, "enter") }
-  expect tab.texts(css(".panel h3")) == ["4 of 9 caught", "3 of 4 false alarms"]
+  expect tallies(tab) == ["4 of 9 caught", "3 of 4 false alarms"]
   tab.press_in("teapot", "enter")
   expect figure(tab, "score") == "296"
   expect result(tab)
@@ -104,7 +104,7 @@ test "a single night after the week has the snorer that I chose, and five false 
   for label in ["Give up the week", "Give up"] { tab.click(label) }
   expect tab.texts(css("[aria-pressed=true]")) == ["Foghorn"]
   tab.click("Lights out")
-  expect tab.texts(css(".panel h3")) == ["0 of 9 caught", "0 of 5 false alarms"]
+  expect tallies(tab) == ["0 of 9 caught", "0 of 5 false alarms"]
 }
 
 test "random play doesn't break a week" {

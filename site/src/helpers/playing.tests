@@ -41,6 +41,15 @@ pub fn piece(label: Str, inside: Str = "") -> Text { css(".piece[aria-label='{la
 // What the panel gives as the "score", say.
 pub fn figure(tab: BrowserTab, name: Str) -> Text { tab.texts(css("dd#{name}")).join(" and ") }
 
+// What the panel says at night of the catches, and of the false alarms.
+pub fn tallies(tab: BrowserTab) -> List<Text> { tab.texts(css(".panel h3")) }
+
+// Part of dawn's chart by "size" or by "floor".
+pub fn in_chart(by: Str, inside: Str) -> Text { css("figure[aria-label$='{by}'] {inside}") }
+
+// That chart's rows, such as "Large 10.0 s 1/2".
+pub fn chart(tab: BrowserTab, by: Str) -> List<Text> { tab.texts(in_chart(by, "li")) }
+
 pub fn number_in(tab: BrowserTab, target: Str, attribute: Str) -> F64 {
   tab.attribute(target, attribute)?.to_float() else panic("the attribute isn't a number")
 }

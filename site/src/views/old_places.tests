@@ -4,7 +4,7 @@ import ../change { Change }
 import ../deal { deal }
 import ../furnishings { Furnishing }
 import ../geometry { Bounds, Point, to_units }
-import ../helpers/playing { open_night, open_on_phone, piece, skip_to_dawn }
+import ../helpers/playing { open_night, open_on_phone, piece, skip_to_dawn, tallies }
 import ../plan { Plan }
 import ../snore { breath_at }
 
@@ -48,7 +48,7 @@ test "the round window is caught where it stood at dusk, and only once" {
   expect news(tab) == "You caught the round window!"
   tab.click("round window")
   expect news(tab) == "You've already caught the round window."
-  expect tab.texts(css(".panel h3")) == ["1 of 9 caught", "0 of 5 false alarms"]
+  expect tallies(tab) == ["1 of 9 caught", "0 of 5 false alarms"]
   skip_to_dawn(tab)
   expect tab.texts(css(".ledger tbody tr"))[0].ends_with("Attic 12:15 am 53.0 s 47")
 }
@@ -143,6 +143,6 @@ test "in a snore, all of a change's old place catches it once, and the wall roun
     }
 
     expect news(tab) == "You've already caught the {other}."
-    expect tab.texts(css(".panel h3")) == ["{earlier + 2} of 9 caught", "0 of 5 false alarms"]
+    expect tallies(tab) == ["{earlier + 2} of 9 caught", "0 of 5 false alarms"]
   }
 }

@@ -1,5 +1,5 @@
 import test_tabs { BrowserTab, css, wait }
-import ../helpers/playing { open_address, open_night, open_on_phone, piece, skip_to_dawn }
+import ../helpers/playing { open_address, open_night, open_on_phone, piece, skip_to_dawn, tallies }
 
 with test_tabs
 
@@ -110,7 +110,7 @@ test "a finger can zoom in and catch a change, and dragging the house isn't a gu
   tab.finger_down(css(".house"), -110.0, -290.0)
   tab.finger_move(css(".house"), -60.0, -290.0)
   tab.finger_up()
-  expect tab.texts(css(".panel h3")) == ["1 of 9 caught", "0 of 5 false alarms"]
+  expect tallies(tab) == ["1 of 9 caught", "0 of 5 false alarms"]
 }
 
 test "at dusk, only a touch screen is told how to zoom without guessing" {
@@ -136,7 +136,7 @@ test "a double tap on a furnishing is one guess" {
   tab.tap("Lights out")
   wait(1s)
   for _ in 0..2 { tab.tap(piece("wardrobe")) }
-  expect tab.texts(css(".panel h3")) == ["0 of 9 caught", "1 of 5 false alarms"]
+  expect tallies(tab) == ["0 of 9 caught", "1 of 5 false alarms"]
 }
 
 test "random play doesn't break the page" {
