@@ -3,42 +3,25 @@ import random
 import test_tabs { BoundingBox, BrowserTab, css, wait }
 import ./deal { deal }
 import ./furnishings { Furnishing }
-import ./helpers/playing { figure, open_night, open_on_phone, piece, tallies }
+import ./helpers/playing { figure, open_night, open_on_tall_phone, piece, play_until, tallies }
+import ./helpers/pressing { Pointer, house, press_at, stage }
 
 with test_tabs
 
-const house = css(".house")
-const stage = css(".stage")
-
-fn open_phone() -> BrowserTab {
-  tab = open_on_phone()
-  tab.resize(390, 760)
-  tab
-}
-
-// The house is at rest every four seconds.
-fn play_until(time: Duration, tab: BrowserTab) -> BrowserTab {
-  tab.press_in("Lights out", "enter")
-  wait(time)
-  tab
-}
-
-fn tap_at(tab: BrowserTab, target: Str, x: F64, y: F64) {
-  tab.finger_down(target, x, y)
-  tab.finger_up()
-}
-
 test "a tap on the wall by the stove or the armchair, or on the roof, is no guess" {
   set_time_limit(120s)
-  tab = play_until(12s, open_phone())
-  for (x, y) in [(-333.0, -50.0), (112.0, -140.0), (-232.0, -685.0)] { tap_at(tab, house, x, y) }
+  tab = play_until(12s, open_on_tall_phone())
+  for (x, y) in [(-333.0, -50.0), (112.0, -140.0), (-232.0, -685.0)] {
+    press_at(tab, :finger, house, x, y)
+  }
+
   expect tallies(tab) == ["0 of 9 caught", "0 of 5 false alarms"]
 }
 
 test "a tap just inside the stove catches it" {
   set_time_limit(120s)
-  tab = play_until(12100ms, open_phone())
-  tap_at(tab, house, -345.0, -50.0)
+  tab = play_until(12100ms, open_on_tall_phone())
+  press_at(tab, :finger, house, -345.0, -50.0)
   expect tallies(tab) == ["1 of 9 caught", "0 of 5 false alarms"] and figure(tab, "score") == "88"
 }
 
@@ -64,7 +47,7 @@ fn under_mouse(tab: BrowserTab, x: F64, y: F64) -> Furnishing? {
 test "a finger counts for what a mouse would be on, or for nothing, zoomed in or not" {
   set_time_limit(300s)
   is_zoomed = each(false, true)
-  tab = play_until(32s, open_phone())
+  tab = play_until(32s, open_on_tall_phone())
   if is_zoomed { tab.press_in("Zoom in", "enter") }
   tab.set_frame_rate(1)
   begun = deal(1).changes.filter(change => change.start < 32_000).map(change => change.item)
@@ -79,7 +62,7 @@ test "a finger counts for what a mouse would be on, or for nothing, zoomed in or
     under = under_mouse(tab, x, y)
     if under is some(furnishing) and not begun.has(Int(furnishing)) { continue }
     before = tab.texts(css(".news"))
-    tap_at(tab, stage, x, y)
+    press_at(tab, :finger, stage, x, y)
     if under is some(furnishing) {
       expect tab.has_text(css(".news"), "caught the {furnishing.label}")
       hits += 1
@@ -124,7 +107,7 @@ test "a press counts exactly when it's let go within 24 pixels, whichever way it
 
 test "a tap that wobbles from one furnishing toward the next counts for the first" {
   set_time_limit(120s)
-  tab = play_until(4s, open_phone())
+  tab = play_until(4s, open_on_tall_phone())
   tab.finger_down(house, -345.0, -50.0)
   tab.finger_move(house, -305.0, -50.0)
   tab.finger_up()
@@ -136,7 +119,7 @@ test "a tap in the middle of a mouse's drag doesn't make the drag a guess" {
   tab = play_until(4s, open_night())
   tab.point_at(stage, 150.0, 420.0)
   tab.pointer_down()
-  tap_at(tab, house, -345.0, -50.0)
+  press_at(tab, :finger, house, -345.0, -50.0)
   tab.point_at(stage, 150.0, 480.0)
   tab.pointer_up()
   expect tallies(tab) == ["1 of 9 caught", "0 of 5 false alarms"]
@@ -144,7 +127,7 @@ test "a tap in the middle of a mouse's drag doesn't make the drag a guess" {
 
 test "a screen reader's click is a guess, in sight or not, whatever was pressed before it" {
   set_time_limit(120s)
-  tab = play_until(4s, open_phone())
+  tab = play_until(4s, open_on_tall_phone())
   tab.press_in("Zoom in", "enter")
   tab.finger_down(stage, 200.0, 200.0)
   tab.finger_move(stage, 140.0, 200.0)
@@ -153,8 +136,6 @@ test "a screen reader's click is a guess, in sight or not, whatever was pressed 
   expect tallies(tab) == ["1 of 9 caught", "2 of 5 false alarms"]
 }
 
-type Pointer = mouse | finger
-
 // At 2.15 s the house is sinking at its fastest.
 fn start_sinking(tab: BrowserTab) -> BrowserTab {
   tab.set_frame_rate(60)
@@ -162,25 +143,19 @@ fn start_sinking(tab: BrowserTab) -> BrowserTab {
   play_until(2150ms, tab)
 }
 
-// Takes 150 ms, and the press lasts for 60 of them.
-fn press_briefly(tab: BrowserTab, pointer: Pointer, x: F64, y: F64) {
-  if pointer == :mouse {
-    tab.point_at(stage, x, y)
-    tab.pointer_down()
-  } else {
-    tab.finger_down(stage, x, y)
+// Each press lasts for 60 ms, and they begin 150 ms apart.
+fn press_quickly(tab: BrowserTab, pointer: Pointer, x: F64, y: F64, times: Int = 1) {
+  for _ in 0..times {
+    press_at(tab, pointer, stage, x, y, held_for: 60ms)
+    wait(90ms)
   }
-
-  wait(60ms)
-  if pointer == :mouse { tab.pointer_up() } else { tab.finger_up() }
-  wait(90ms)
 }
 
 test "a double click or tap is one false alarm, though the lamp sinks under its second press" {
   set_time_limit(120s)
   (pointer, x, y) = each((Pointer.mouse, 211.0, 478.0), (:finger, 92.0, 201.0))
-  tab = start_sinking(if pointer == :mouse { open_night() } else { open_phone() })
-  for _ in 0..2 { press_briefly(tab, pointer, x, y) }
+  tab = start_sinking(if pointer == :mouse { open_night() } else { open_on_tall_phone() })
+  press_quickly(tab, pointer, x, y, times: 2)
   expect tallies(tab) == ["0 of 9 caught", "1 of 5 false alarms"]
   expect tab.has_text(css(".news"), "Nothing has happened to the nightstand")
 }
@@ -188,14 +163,14 @@ test "a double click or tap is one false alarm, though the lamp sinks under its 
 test "a double click that catches the nightstand isn't fined for the lamp" {
   set_time_limit(120s)
   tab = start_sinking(open_night(3))
-  for _ in 0..2 { press_briefly(tab, :mouse, 216.0, 478.0) }
+  press_quickly(tab, :mouse, 216.0, 478.0, times: 2)
   expect tallies(tab) == ["1 of 9 caught", "0 of 5 false alarms"] and figure(tab, "score") == "98"
   expect tab.texts(css(".news")) == ["You caught the nightstand!"]
 }
 
 test "taps that are a second apart are separate guesses" {
   set_time_limit(120s)
-  tab = play_until(12s, open_phone())
+  tab = play_until(12s, open_on_tall_phone())
   tab.tap(piece("nightstand"))
   wait(1s)
   tab.tap(piece("lamp"))
@@ -205,7 +180,7 @@ test "taps that are a second apart are separate guesses" {
 test "clicks that are far apart are separate guesses, however quick" {
   set_time_limit(120s)
   tab = start_sinking(open_night())
-  press_briefly(tab, :mouse, 211.0, 478.0)
+  press_quickly(tab, :mouse, 211.0, 478.0)
   tab.click(piece("cat"))
   expect tallies(tab) == ["0 of 9 caught", "2 of 5 false alarms"]
 }

@@ -21,6 +21,7 @@ pub fn open_address(address: Str) -> BrowserTab {
 
 pub fn open_night(number: Int = 1) -> BrowserTab { open_address("/?night={number}") }
 
+// A small phone, on which the panel has to be scrolled.
 pub fn open_on_phone(number: Int = 1) -> BrowserTab {
   tab = open_blank_tab()
   tab.add_touch_screen()
@@ -30,9 +31,24 @@ pub fn open_on_phone(number: Int = 1) -> BrowserTab {
   tab
 }
 
+// The phone whose first screen has to show the controls and the figures.
+pub fn open_on_tall_phone() -> BrowserTab {
+  tab = open_on_phone()
+  tab.resize(390, 760)
+  tab
+}
+
 pub fn start_night(number: Int = 1) -> BrowserTab {
   tab = open_night(number)
   tab.click("Lights out")
+  tab
+}
+
+// Puts the lights out by key, which leaves the pointer alone. The house is at rest every four
+// seconds.
+pub fn play_until(time: Duration, tab: BrowserTab) -> BrowserTab {
+  tab.press_in("Lights out", "enter")
+  wait(time)
   tab
 }
 

@@ -1,7 +1,8 @@
-import test_tabs { BrowserTab, css, wait }
+import test_tabs { css, wait }
 import ../bulk { bulk_of }
 import ../furnishings { Furnishing }
-import ../helpers/playing { open_night, open_on_phone, piece, start_night }
+import ../helpers/playing { open_night, piece, start_night }
+import ../helpers/pressing { Pointer, open_for, press_at, stage }
 
 with test_tabs
 
@@ -20,24 +21,6 @@ test "a click counts if the snore carries the furnishing off before the button c
   expect tab.texts(css(".news")) == ["You caught the top hat!"]
 }
 
-type Pointer = mouse | finger
-
-// Presses the middle of a furnishing, and keeps still until it's time to let go.
-fn hold(tab: BrowserTab, pointer: Pointer, furnishing: Furnishing, time: Duration) {
-  box = tab.bounding_box(piece(furnishing.label))
-  (x, y) = (box.x + box.width / 2.0, box.y + box.height / 2.0)
-  if pointer == :mouse {
-    tab.point_at(css(".stage"), x, y)
-    tab.pointer_down()
-    wait(time)
-    tab.pointer_up()
-  } else {
-    tab.finger_down(css(".stage"), x, y)
-    wait(time)
-    tab.finger_up()
-  }
-}
-
 // Each press spans the fastest part of the hardest snore, which is enough to carry off a small
 // furnishing. A night has room for four false alarms.
 test "a press that keeps still is one guess, at the furnishing that was pressed" {
@@ -45,12 +28,14 @@ test "a press that keeps still is one guess, at the furnishing that was pressed"
   pointer = each(Pointer.all)
   small = Furnishing.all.filter(furnishing => bulk_of(furnishing) == :small)
   furnishings = each(small.chunks(4).list())
-  tab = if pointer == :mouse { open_night() } else { open_on_phone() }
+  tab = open_for(pointer)
   for label in ["Foghorn", "Lights out"] { tab.press_in(label, "enter") }
   wait(2100ms)
   for earlier, furnishing in furnishings {
     if earlier > 0 { wait(3600ms) }
-    hold(tab, pointer, furnishing, 400ms)
+    box = tab.bounding_box(piece(furnishing.label))
+    (x, y) = (box.x + box.width / 2.0, box.y + box.height / 2.0)
+    press_at(tab, pointer, stage, x, y, held_for: 400ms)
     expect tab.has_text(css(".news"), "the {furnishing.label}")
     expect tab.count(css(".halo")) == earlier + 1
   }
@@ -62,16 +47,14 @@ test "a press that's dragged away is no guess, and nor is a later click where it
   wait(1700ms)
   box = tab.bounding_box(piece("lantern"))
   (x, y) = (box.x + box.width / 2.0, box.y + 5.0)
-  release = each(css(".stage"), css(".panel"))
-  tab.point_at(css(".stage"), x, y)
+  release = each(stage, css(".panel"))
+  tab.point_at(stage, x, y)
   tab.pointer_down()
   tab.point_at(release, 10.0, 10.0)
   tab.pointer_up()
 
   // The snore has taken the lantern away by now.
   wait(1s)
-  tab.point_at(css(".stage"), x, y)
-  tab.pointer_down()
-  tab.pointer_up()
+  press_at(tab, :mouse, stage, x, y)
   expect tab.count(css(".halo")) == 0
 }

@@ -4,47 +4,25 @@ import ../change { Change }
 import ../deal { deal }
 import ../furnishings { Furnishing }
 import ../geometry { Bounds, Point, to_units }
-import ../helpers/playing { open_night, open_on_phone, piece, skip_to_dawn, tallies }
+import ../helpers/playing { open_night, piece, play_until, skip_to_dawn, tallies }
+import ../helpers/pressing { Pointer, house, open_for, press_at }
 import ../plan { Plan }
 import ../snore { breath_at }
 
 with test_tabs
 
-type Pointer = mouse | finger
-
-const house = css(".house")
-
-fn play_until(time: Duration, number: Int, pointer: Pointer) -> BrowserTab {
-  tab = if pointer == :mouse { open_night(number) } else { open_on_phone(number) }
-  tab.press_in("Lights out", "enter")
-  wait(time)
-  tab
-}
-
-// The point is in the picture's units.
-fn press(tab: BrowserTab, pointer: Pointer, x: F64, y: F64) {
-  if pointer == :mouse {
-    tab.point_at(house, x, y)
-    tab.pointer_down()
-    tab.pointer_up()
-  } else {
-    tab.finger_down(house, x, y)
-    tab.finger_up()
-  }
-}
-
 fn news(tab: BrowserTab) -> Text { tab.texts(css(".news"))[0] }
 
-// The house is at rest every four seconds. The window is 70 units wide, and has gone 150.
+// The window is 70 units wide, and has gone 150.
 test "the round window is caught where it stood at dusk, and only once" {
   set_time_limit(120s)
-  tab = play_until(80s, 1, :mouse)
+  tab = play_until(80s, open_for(:mouse, 1))
 
   // It has passed over this wall, but it wasn't there at dusk.
-  press(tab, :mouse, -55.0, -631.0)
+  press_at(tab, :mouse, house, -55.0, -631.0)
   expect news(tab).starts_with("Click anything")
 
-  press(tab, :mouse, 20.0, -631.0)
+  press_at(tab, :mouse, house, 20.0, -631.0)
   expect news(tab) == "You caught the round window!"
   tab.click("round window")
   expect news(tab) == "You've already caught the round window."
@@ -57,7 +35,7 @@ test "the round window is caught where it stood at dusk, and only once" {
 test "the vase is caught where its flowers were, and nothing gives that place away" {
   set_time_limit(120s)
   pointer = each(Pointer.all)
-  tab = play_until(80s, 6, pointer)
+  tab = play_until(80s, open_for(pointer, 6))
   if pointer == :mouse {
     tab.hover(piece("vase"))
     expect tab.count(css(".piece:hover")) == 1
@@ -65,7 +43,7 @@ test "the vase is caught where its flowers were, and nothing gives that place aw
     expect tab.count(css(".piece:hover")) == 0
   }
 
-  press(tab, pointer, 355.0, -172.0)
+  press_at(tab, pointer, house, 355.0, -172.0)
   expect news(tab) == "You caught the vase!"
 
   // Chromium gives the focus to a furnishing near a tap, though with no ring.
@@ -79,8 +57,8 @@ test "the vase is caught where its flowers were, and nothing gives that place aw
 // Chromium gives this tap to the candlestick, which is the nearest thing that looks like a button.
 test "on a phone, a tap at the edge of the vase's old place isn't a guess at its neighbor" {
   set_time_limit(120s)
-  tab = play_until(72s, 6, :finger)
-  press(tab, :finger, 376.0, -183.0)
+  tab = play_until(72s, open_for(:finger, 6))
+  press_at(tab, :finger, house, 376.0, -183.0)
   expect news(tab) == "You caught the vase!"
 }
 
@@ -90,7 +68,7 @@ const late = 81_800
 // Presses a point of the house at rest, wherever a foghorn's snore has taken it by then.
 fn press_in_snore(tab: BrowserTab, pointer: Pointer, point: Point) {
   (x, y) = breath_at(late, :foghorn).bend(to_units(point.x), to_units(point.y))
-  press(tab, pointer, x, y)
+  press_at(tab, pointer, house, x, y)
 }
 
 // A box's corners and the middles of its sides, moved this many ticks outward.

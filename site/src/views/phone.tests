@@ -1,17 +1,11 @@
 // What shows without scrolling, at 390 by 760.
 import test_tabs { BoundingBox, BrowserTab, css, wait }
-import ../helpers/playing { open_on_phone, skip_to_dawn }
+import ../helpers/playing { open_on_phone, open_on_tall_phone, skip_to_dawn }
 import ../helpers/staying { catch_quickly, save_week_at_sunday }
 
 with test_tabs
 
-fn open_tall_phone() -> BrowserTab {
-  tab = open_on_phone()
-  tab.resize(390, 760)
-  tab
-}
-
-// Each is wholly on the first screen, under a house of the size that it's always been.
+// Each is wholly on the first screen, under a house that's as wide as the phone.
 fn expect_in_view(tab: BrowserTab, targets: [Str]) {
   stage = tab.bounding_box(css(".stage"))
   expect stage.y == 0.0 and stage.height >= 335.0 and tab.bounding_box(css(".house")).width == 390.0
@@ -25,7 +19,7 @@ fn expect_in_view(tab: BrowserTab, targets: [Str]) {
 
 test "a single night's snorers, its invitation, Pause and the score are in view" {
   set_time_limit(120s)
-  tab = open_tall_phone()
+  tab = open_on_tall_phone()
   tab.store(:local, "best", `{"total":3966}`)
   expect_in_view(tab, [
     "Whiffler", "Rumbler", "Foghorn", css(".floating"), "Stay a week", css(".best"),
@@ -40,7 +34,7 @@ test "a single night's snorers, its invitation, Pause and the score are in view"
 
 test "a week's figures are in view from dusk to dawn" {
   set_time_limit(120s)
-  tab = open_tall_phone()
+  tab = open_on_tall_phone()
   tab.tap("Stay a week")
   tab.tap("Lights out")
   tab.reload()
@@ -53,7 +47,7 @@ test "a week's figures are in view from dusk to dawn" {
 
 test "a dare's figure is in view from dusk to dawn" {
   set_time_limit(120s)
-  tab = open_tall_phone()
+  tab = open_on_tall_phone()
   tab.visit("/?week=1&beat=3966")
   figures = [css("#goal"), css("#target")]
   expect_in_view(tab, figures + ["Lights out", "Give up the week"])
@@ -88,7 +82,7 @@ test "the widest figures, with a dare's among them, take no more room than witho
 
 test "a dare's verdict and its button push nothing down the summary" {
   set_time_limit(120s)
-  tab = open_tall_phone()
+  tab = open_on_tall_phone()
   var boxes = List<BoundingBox>()
   for target in [none, some(9999)] {
     save_week_at_sunday(tab, target)
