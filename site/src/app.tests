@@ -113,35 +113,6 @@ test "however the night is interrupted, its catches and false alarms stand until
     == ["3 of 9 caught You watched until 11:00 pm, with 3 false alarms."]
 }
 
-test "the keyboard can catch a change" {
-  tab = start_night()
-  wait(3s)
-  tab.press_in("stove", each("enter", "space"))
-  expect tallies(tab) == ["1 of 9 caught", "0 of 5 false alarms"]
-}
-
-test "a key that's held down is one guess, whether or not a change begins meanwhile" {
-  tab = start_night()
-  key = each("enter", "space")
-  tab.focus(each("cat", "alarm clock"))
-  tab.key_down(key)
-  for _ in 0..5 {
-    wait(1s)
-    tab.key_repeat(key)
-  }
-
-  tab.key_up(key)
-  expect tallies(tab) == ["0 of 9 caught", "1 of 5 false alarms"]
-}
-
-test "a double click on something that hasn't changed is one false alarm" {
-  tab = start_night()
-  tab.double_click("cello")
-  expect tab.texts(css(".news")) == ["Nothing has happened to the cello so far. He stirs…"]
-  expect tallies(tab) == ["0 of 9 caught", "1 of 5 false alarms"]
-  expect tab.count(css(".rung")) == 1
-}
-
 test "a wrong guess is free for two seconds after a false alarm, and doesn't extend that time" {
   tab = start_night()
   for (pause, false_alarms) in [(1s, 1), (1500ms, 1), (1s, 2)] {
@@ -237,23 +208,4 @@ test "a friend's link leads to the same night, and moving on leaves it behind" {
   expect (tab.copied() else "").ends_with("/?night=1")
   tab.click("Another night")
   expect tab.address() == "/"
-}
-
-test "the furnishings ride on the snore" {
-  tab = start_night()
-  at_rest = tab.bounding_box("wardrobe")
-  wait(1800ms)
-  swollen = tab.bounding_box("wardrobe")
-  expect swollen.x < at_rest.x - 20.0 and swollen.y < at_rest.y and swollen.width > at_rest.width
-}
-
-test "at night, only what's been caught is marked, and its halo follows it" {
-  set_time_limit(120s)
-  tab = start_night()
-  wait(28s)
-  tab.click("round window")
-  wait(4200ms)
-  expect tab.count(css(".mark, .halo")) == 1
-  expect number_in(tab, css(".halo"), "x") == window_edge(tab) - 6.0
-  expect tab.value(css("progress")) == "32000"
 }

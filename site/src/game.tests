@@ -1,8 +1,6 @@
 // Plays nights other than the first, and on a device that asks for less motion.
-import test_tabs { BrowserTab, becomes_true, css, open_blank_tab, wait }
-import ./drawing { Drawing }
-import ./geometry { to_units }
-import ./helpers/playing { chart, open_night, piece, skip_to_dawn, start_night }
+import test_tabs { becomes_true, css, open_blank_tab, wait }
+import ./helpers/playing { chart, night_number, skip_to_dawn, start_night }
 
 with test_tabs
 
@@ -39,36 +37,6 @@ test "night 2027's figures are those that were worked out by hand" {
     "The gramophone turned from blue to red. Medium Attic 12:37 am Missed 0",
     "The slippers crept to the right. Small Bedroom 1:00 am Missed 0",
   ]
-}
-
-fn night_number(tab: BrowserTab) -> Int {
-  tab.texts(css(".eyebrow"))[0].strip_prefix("Night no. ")?.to_int() else panic("it has no number")
-}
-
-fn shows(tab: BrowserTab, furnishing: Furnishing, drawing: Drawing) -> Bool {
-  polygons = drawing.shapes.map(shape => {
-    points = shape.corners.map(corner => "{to_units(corner.x)},{to_units(corner.y)} ").join("")
-    "polygon[fill='rgb({shape.color.red} {shape.color.green} {shape.color.blue})'][points='{points}']"
-  })
-
-  tab.count(piece(furnishing.label, inside: "> " + polygons.join(" + ") + ":last-child")) == 1
-    and tab.count(piece(furnishing.label, inside: "polygon")) == polygons.size
-}
-
-test "the page draws the very polygons that the rules judged, on the next night too" {
-  set_time_limit(120s)
-  tab = open_night(24)
-  for _ in 0..2 {
-    plan = deal(night_number(tab))
-    for item, furnishing in Furnishing.all { expect shows(tab, furnishing, plan.dusk[item]) }
-    tab.click("Lights out")
-    skip_to_dawn(tab)
-    for item, furnishing in Furnishing.all {
-      expect shows(tab, furnishing, plan.change_of(item)?.after else plan.dusk[item])
-    }
-
-    tab.click("Another night")
-  }
 }
 
 // Asking for a box moves this to Chromium, which won't click something that's covered.

@@ -1,12 +1,18 @@
-// Which presses of a mouse or a finger are guesses.
+// Which presses on the page are guesses. hand.tests has the bare rules, and
+// views/old_places.tests has presses where a furnishing used to be.
 import random
 import test_tabs { BoundingBox, BrowserTab, css, wait }
+import ./bulk { bulk_of }
 import ./deal { deal }
 import ./furnishings { Furnishing }
-import ./helpers/playing { figure, open_night, open_on_tall_phone, piece, play_until, tallies }
-import ./helpers/pressing { Pointer, house, press_at, stage }
+import ./helpers/playing {
+  figure, open_night, open_on_phone, open_on_tall_phone, piece, play_until, start_night, tallies,
+}
+import ./helpers/pressing { Pointer, house, open_for, press_at, stage }
 
 with test_tabs
+
+// What's under a press.
 
 test "a tap on the wall by the stove or the armchair, or on the roof, is no guess" {
   set_time_limit(120s)
@@ -77,6 +83,43 @@ test "a finger counts for what a mouse would be on, or for nothing, zoomed in or
   expect tallies(tab).last() == "0 of 5 false alarms"
 }
 
+test "a click counts if the snore carries the furnishing off before the button comes up" {
+  set_time_limit(120s)
+  tab = open_night()
+  tab.click("Foghorn")
+  tab.click("Lights out")
+  wait(21_900ms)
+  pressed_at = tab.bounding_box(piece("top hat"))
+  tab.hover(piece("top hat"))
+  tab.pointer_down()
+  wait(600ms)
+  expect tab.bounding_box(piece("top hat")).y > pressed_at.y + pressed_at.height / 2.0
+  tab.pointer_up()
+  expect tab.texts(css(".news")) == ["You caught the top hat!"]
+}
+
+// Each press spans the fastest part of the hardest snore, which is enough to carry off a small
+// furnishing. A night has room for four false alarms.
+test "a press that keeps still is one guess, at the furnishing that was pressed" {
+  set_time_limit(120s)
+  pointer = each(Pointer.all)
+  small = Furnishing.all.filter(furnishing => bulk_of(furnishing) == :small)
+  furnishings = each(small.chunks(4).list())
+  tab = open_for(pointer)
+  for label in ["Foghorn", "Lights out"] { tab.press_in(label, "enter") }
+  wait(2100ms)
+  for earlier, furnishing in furnishings {
+    if earlier > 0 { wait(3600ms) }
+    box = tab.bounding_box(piece(furnishing.label))
+    (x, y) = (box.x + box.width / 2.0, box.y + box.height / 2.0)
+    press_at(tab, pointer, stage, x, y, held_for: 400ms)
+    expect tab.has_text(css(".news"), "the {furnishing.label}")
+    expect tab.count(css(".halo")) == earlier + 1
+  }
+}
+
+// Drags.
+
 fn drag(tab: BrowserTab, from: (F64, F64), to: (F64, F64)) {
   tab.point_at(stage, from.0, from.1)
   tab.pointer_down()
@@ -125,15 +168,54 @@ test "a tap in the middle of a mouse's drag doesn't make the drag a guess" {
   expect tallies(tab) == ["1 of 9 caught", "0 of 5 false alarms"]
 }
 
-test "a screen reader's click is a guess, in sight or not, whatever was pressed before it" {
+test "a press that's dragged away is no guess, and nor is a later click where it began" {
   set_time_limit(120s)
-  tab = play_until(4s, open_on_tall_phone())
-  tab.press_in("Zoom in", "enter")
-  tab.finger_down(stage, 200.0, 200.0)
-  tab.finger_move(stage, 140.0, 200.0)
+  tab = start_night()
+  wait(1700ms)
+  box = tab.bounding_box(piece("lantern"))
+  (x, y) = (box.x + box.width / 2.0, box.y + 5.0)
+  release = each(stage, css(".panel"))
+  tab.point_at(stage, x, y)
+  tab.pointer_down()
+  tab.point_at(release, 10.0, 10.0)
+  tab.pointer_up()
+
+  // The snore has taken the lantern away by now.
+  wait(1s)
+  press_at(tab, :mouse, stage, x, y)
+  expect tab.count(css(".halo")) == 0
+}
+
+test "a finger can zoom in and catch a change, and dragging the house isn't a guess" {
+  set_time_limit(120s)
+  tab = open_on_phone()
+  tab.tap("Lights out")
+  tab.tap("Zoom in")
+  wait(10s)
+  tab.tap(piece("curtains"))
+  tab.finger_down(house, -110.0, -290.0)
+  tab.finger_move(house, -60.0, -290.0)
   tab.finger_up()
-  for label in ["stove", "nightstand", "lamp"] { tab.fire_event(piece(label), "click") }
-  expect tallies(tab) == ["1 of 9 caught", "2 of 5 false alarms"]
+  expect tallies(tab) == ["1 of 9 caught", "0 of 5 false alarms"]
+}
+
+// Doubles.
+
+test "a double click on something that hasn't changed is one false alarm" {
+  tab = start_night()
+  tab.double_click("cello")
+  expect tab.texts(css(".news")) == ["Nothing has happened to the cello so far. He stirs…"]
+  expect tallies(tab) == ["0 of 9 caught", "1 of 5 false alarms"]
+  expect tab.count(css(".rung")) == 1
+}
+
+test "a double tap on a furnishing is one guess" {
+  set_time_limit(120s)
+  tab = open_on_phone()
+  tab.tap("Lights out")
+  wait(1s)
+  for _ in 0..2 { tab.tap(piece("wardrobe")) }
+  expect tallies(tab) == ["0 of 9 caught", "1 of 5 false alarms"]
 }
 
 // At 2.15 s the house is sinking at its fastest.
@@ -183,4 +265,38 @@ test "clicks that are far apart are separate guesses, however quick" {
   press_quickly(tab, :mouse, 211.0, 478.0)
   tab.click(piece("cat"))
   expect tallies(tab) == ["0 of 9 caught", "2 of 5 false alarms"]
+}
+
+// Keys and screen readers.
+
+test "the keyboard can catch a change" {
+  tab = start_night()
+  wait(3s)
+  tab.press_in("stove", each("enter", "space"))
+  expect tallies(tab) == ["1 of 9 caught", "0 of 5 false alarms"]
+}
+
+test "a key that's held down is one guess, whether or not a change begins meanwhile" {
+  tab = start_night()
+  key = each("enter", "space")
+  tab.focus(each("cat", "alarm clock"))
+  tab.key_down(key)
+  for _ in 0..5 {
+    wait(1s)
+    tab.key_repeat(key)
+  }
+
+  tab.key_up(key)
+  expect tallies(tab) == ["0 of 9 caught", "1 of 5 false alarms"]
+}
+
+test "a screen reader's click is a guess, in sight or not, whatever was pressed before it" {
+  set_time_limit(120s)
+  tab = play_until(4s, open_on_tall_phone())
+  tab.press_in("Zoom in", "enter")
+  tab.finger_down(stage, 200.0, 200.0)
+  tab.finger_move(stage, 140.0, 200.0)
+  tab.finger_up()
+  for label in ["stove", "nightstand", "lamp"] { tab.fire_event(piece(label), "click") }
+  expect tallies(tab) == ["1 of 9 caught", "2 of 5 false alarms"]
 }

@@ -54,6 +54,10 @@ pub fn play_until(time: Duration, tab: BrowserTab) -> BrowserTab {
 
 pub fn piece(label: Str, inside: Str = "") -> Text { css(".piece[aria-label='{label}'] {inside}") }
 
+pub fn night_number(tab: BrowserTab) -> Int {
+  tab.texts(css(".eyebrow"))[0].strip_prefix("Night no. ")?.to_int() else panic("it has no number")
+}
+
 // What the panel gives as the "score", say.
 pub fn figure(tab: BrowserTab, name: Str) -> Text { tab.texts(css("dd#{name}")).join(" and ") }
 

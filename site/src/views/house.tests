@@ -1,60 +1,55 @@
-import test_tabs { css, wait }
-import ../bulk { bulk_of }
-import ../furnishings { Furnishing }
-import ../helpers/playing { open_night, piece, start_night }
-import ../helpers/pressing { Pointer, open_for, press_at, stage }
+// What the house shows. Presses on it are in pointer.tests.
+import test_tabs { BrowserTab, css, wait }
+import ../deal { deal }
+import ../drawing { Drawing }
+import ../geometry { to_units }
+import ../helpers/playing {
+  night_number, number_in, open_night, piece, skip_to_dawn, start_night, window_edge,
+}
 
 with test_tabs
 
-test "a click counts if the snore carries the furnishing off before the button comes up" {
-  set_time_limit(120s)
-  tab = open_night()
-  tab.click("Foghorn")
-  tab.click("Lights out")
-  wait(21_900ms)
-  pressed_at = tab.bounding_box(piece("top hat"))
-  tab.hover(piece("top hat"))
-  tab.pointer_down()
-  wait(600ms)
-  expect tab.bounding_box(piece("top hat")).y > pressed_at.y + pressed_at.height / 2.0
-  tab.pointer_up()
-  expect tab.texts(css(".news")) == ["You caught the top hat!"]
+fn shows(tab: BrowserTab, furnishing: Furnishing, drawing: Drawing) -> Bool {
+  polygons = drawing.shapes.map(shape => {
+    points = shape.corners.map(corner => "{to_units(corner.x)},{to_units(corner.y)} ").join("")
+    "polygon[fill='rgb({shape.color.red} {shape.color.green} {shape.color.blue})'][points='{points}']"
+  })
+
+  tab.count(piece(furnishing.label, inside: "> " + polygons.join(" + ") + ":last-child")) == 1
+    and tab.count(piece(furnishing.label, inside: "polygon")) == polygons.size
 }
 
-// Each press spans the fastest part of the hardest snore, which is enough to carry off a small
-// furnishing. A night has room for four false alarms.
-test "a press that keeps still is one guess, at the furnishing that was pressed" {
+test "the page draws the very polygons that the rules judged, on the next night too" {
   set_time_limit(120s)
-  pointer = each(Pointer.all)
-  small = Furnishing.all.filter(furnishing => bulk_of(furnishing) == :small)
-  furnishings = each(small.chunks(4).list())
-  tab = open_for(pointer)
-  for label in ["Foghorn", "Lights out"] { tab.press_in(label, "enter") }
-  wait(2100ms)
-  for earlier, furnishing in furnishings {
-    if earlier > 0 { wait(3600ms) }
-    box = tab.bounding_box(piece(furnishing.label))
-    (x, y) = (box.x + box.width / 2.0, box.y + box.height / 2.0)
-    press_at(tab, pointer, stage, x, y, held_for: 400ms)
-    expect tab.has_text(css(".news"), "the {furnishing.label}")
-    expect tab.count(css(".halo")) == earlier + 1
+  tab = open_night(24)
+  for _ in 0..2 {
+    plan = deal(night_number(tab))
+    for item, furnishing in Furnishing.all { expect shows(tab, furnishing, plan.dusk[item]) }
+    tab.click("Lights out")
+    skip_to_dawn(tab)
+    for item, furnishing in Furnishing.all {
+      expect shows(tab, furnishing, plan.change_of(item)?.after else plan.dusk[item])
+    }
+
+    tab.click("Another night")
   }
 }
 
-test "a press that's dragged away is no guess, and nor is a later click where it began" {
+test "the furnishings ride on the snore" {
+  tab = start_night()
+  at_rest = tab.bounding_box("wardrobe")
+  wait(1800ms)
+  swollen = tab.bounding_box("wardrobe")
+  expect swollen.x < at_rest.x - 20.0 and swollen.y < at_rest.y and swollen.width > at_rest.width
+}
+
+test "at night, only what's been caught is marked, and its halo follows it" {
   set_time_limit(120s)
   tab = start_night()
-  wait(1700ms)
-  box = tab.bounding_box(piece("lantern"))
-  (x, y) = (box.x + box.width / 2.0, box.y + 5.0)
-  release = each(stage, css(".panel"))
-  tab.point_at(stage, x, y)
-  tab.pointer_down()
-  tab.point_at(release, 10.0, 10.0)
-  tab.pointer_up()
-
-  // The snore has taken the lantern away by now.
-  wait(1s)
-  press_at(tab, :mouse, stage, x, y)
-  expect tab.count(css(".halo")) == 0
+  wait(28s)
+  tab.click("round window")
+  wait(4200ms)
+  expect tab.count(css(".mark, .halo")) == 1
+  expect number_in(tab, css(".halo"), "x") == window_edge(tab) - 6.0
+  expect tab.value(css("progress")) == "32000"
 }

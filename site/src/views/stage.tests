@@ -1,5 +1,5 @@
 import test_tabs { BrowserTab, css, wait }
-import ../helpers/playing { open_address, open_night, open_on_phone, piece, skip_to_dawn, tallies }
+import ../helpers/playing { open_address, open_night, open_on_phone, skip_to_dawn }
 
 with test_tabs
 
@@ -100,19 +100,6 @@ test "whatever leads to a new dusk, it begins at the top of the page and zoomed 
   expect tab.is_visible("Lights out") and tab.bounding_box(css(".house")) == whole
 }
 
-test "a finger can zoom in and catch a change, and dragging the house isn't a guess" {
-  set_time_limit(120s)
-  tab = open_on_phone()
-  tab.tap("Lights out")
-  tab.tap("Zoom in")
-  wait(10s)
-  tab.tap(piece("curtains"))
-  tab.finger_down(css(".house"), -110.0, -290.0)
-  tab.finger_move(css(".house"), -60.0, -290.0)
-  tab.finger_up()
-  expect tallies(tab) == ["1 of 9 caught", "0 of 5 false alarms"]
-}
-
 test "at dusk, only a touch screen is told how to zoom without guessing" {
   set_time_limit(120s)
   hint = css(".touch-hint")
@@ -128,15 +115,6 @@ test "at dusk, only a touch screen is told how to zoom without guessing" {
   (box, button) = (tab.bounding_box(hint), tab.bounding_box("Lights out"))
   expect 0.0 <= box.y and box.y + box.height <= button.y <= F64(height)
   expect not box.overlaps(tab.bounding_box(css(".stage")))
-}
-
-test "a double tap on a furnishing is one guess" {
-  set_time_limit(120s)
-  tab = open_on_phone()
-  tab.tap("Lights out")
-  wait(1s)
-  for _ in 0..2 { tab.tap(piece("wardrobe")) }
-  expect tallies(tab) == ["0 of 9 caught", "1 of 5 false alarms"]
 }
 
 test "random play doesn't break the page" {
