@@ -13,3 +13,6 @@ pub fn asked_dare() -> Dare? {
 pub fn asked_number() -> Int? {
   if asked_dare() is some(dare) { dare.first_night } else { router.query("night")?.to_int() }
 }
+
+// Otherwise a reload would bring back the night or the week that a link had asked for.
+pub fn forget_what_was_asked() { router.replace("/") }

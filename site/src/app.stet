@@ -2,8 +2,11 @@ import icons { Icon }
 import widgets/dialog
 import widgets/toasts
 import ./best
+import ./booking
+import ./challenge
 import ./deal { deal }
 import ./diary
+import ./following  // Nothing calls it, but its tasks start with the page.
 import ./game
 import ./guestbook
 import ./report
@@ -30,7 +33,8 @@ claim before Session.new(number, plan) { identical(plan, deal(number)) }
 claim before Session.begin_again(_, number, plan, _) { identical(plan, deal(number)) }
 
 // Every later dusk comes by the one way that counts it, which is what brings the house into view.
-claim never uses Session.begin_again except [game.next_night]
+claim never uses Session.begin_again except [game.begin_dusk]
+claim never uses game.begin_dusk except [booking.next_night]
 
 // The diary gets a night only as it ends, and what it gets is that night's figures.
 claim before diary.record(sightings) {
@@ -61,9 +65,9 @@ claim never uses Week.finish except [stay.finish]
 
 // From a single night, only "Stay a week", a dare and taking the week up again can change it.
 claim never uses guestbook.amend except [stay.begin, stay.take_up, stay.make_way, stay.move_on]
-claim never uses stay.begin except [game.stay_a_week, game.begin_dare]
-claim never uses stay.take_up except [game.back_to_the_week]
-claim never uses stay.make_way except [game.take_the_dare]
+claim never uses stay.begin except [booking.stay_a_week, challenge.begin_or_wait]
+claim never uses stay.take_up except [booking.back_to_the_week]
+claim never uses stay.make_way except [challenge.take_the_dare]
 
 // Only a week that's saved as finished can set a best.
 claim never uses best.record except [guestbook.amend]

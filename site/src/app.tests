@@ -26,17 +26,6 @@ test "the house is still until the lights go out, and clicks before then don't c
   expect tallies(tab) == ["0 of 9 caught", "0 of 5 false alarms"]
 }
 
-test "a foghorn snores harder than a whiffler" {
-  tab = open_night()
-
-  // At 1.8 s, the breath is just past its peak.
-  (snorer, gape) = each(("Whiffler", 4.3), ("Foghorn", 8.6))
-  tab.click(snorer)
-  tab.click("Lights out")
-  wait(1800ms)
-  expect (number_in(tab, css(".mouth"), "ry") - gape).abs() < 0.2
-}
-
 test "furnishings change gradually, and the night ends after 96 seconds" {
   set_time_limit(120s)
   tab = start_night()

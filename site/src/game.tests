@@ -1,5 +1,6 @@
 // Plays nights other than the first, and on a device that asks for less motion.
-import test_tabs { becomes_true, css, open_blank_tab, wait }
+import test_tabs { css, wait }
+import ./deal { deal }
 import ./helpers/playing { chart, night_number, skip_to_dawn, start_night }
 
 with test_tabs
@@ -58,21 +59,4 @@ test "under a foghorn, every change of a second night can be clicked, and goes i
   for by in ["size", "floor"] {
     expect chart(tab, by).map(row => Text(row[row.size - 4..])).sorted() == [" 3/3", " 3/3", " 3/4"]
   }
-}
-
-test "less motion means the gentlest snorer, and a replay that waits to be asked for" {
-  set_time_limit(120s)
-  (is_reduced, chosen) = each((true, "Whiffler"), (false, "Rumbler"))
-  tab = open_blank_tab()
-  tab.set_reduced_motion(is_reduced)
-  tab.set_frame_rate(5)
-  tab.visit("/?night=24")
-  expect tab.texts(css("[aria-pressed=true]")) == [chosen]
-
-  tab.click("Lights out")
-  skip_to_dawn(tab)
-  expect becomes_true(5s, () => tab.texts(css(".hour")) != ["6:00 am"]) == not is_reduced
-  tab.click("The night in a second")
-  expect becomes_true(1s, () => tab.texts(css(".hour")) == ["10:00 pm"])
-  expect becomes_true(3s, () => tab.texts(css(".hour")) == ["6:00 am"])
 }

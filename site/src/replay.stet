@@ -1,6 +1,7 @@
 // The state of the dawn slider, which can show any moment of the night with the house at rest.
 import ./game
 import ./night { Time }
+import ./snoring
 import ./stopwatch { Stopwatch }
 
 // The whole night is played back in this many milliseconds.
@@ -31,5 +32,5 @@ task greet_the_dawn {
   run while game.phase == :dawn
 
   scrub(night.length)
-  if not game.prefers_stillness() { play(delay: 1500ms) }
+  if not snoring.prefers_stillness() { play(delay: 1500ms) }
 }

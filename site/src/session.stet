@@ -49,6 +49,7 @@ pub fn Session.new(number: Int, take plan: Plan) -> Session {
 
 pub fn Session.is_under_way(self) -> Bool { @phase is :night | :paused }
 
+// Starts the night at dusk, and also ends a pause.
 pub fn Session.fall_asleep(edit self) {
   claim old @phase == :dawn or @phase == :night
 

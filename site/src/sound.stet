@@ -4,6 +4,7 @@ import storage
 import ./diary
 import ./game
 import ./snore
+import ./snoring
 import ./stay
 
 live wanted = storage.slot("sound", true)
@@ -42,7 +43,7 @@ task snore_along {
   run while game.phase == :night
   restart on @is_breathing_in
 
-  strength = game.snorer.strength
+  strength = snoring.snorer.strength
   if @is_breathing_in {
     play(Note {
       from: 22.0,

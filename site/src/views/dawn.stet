@@ -1,6 +1,7 @@
 // The panel in the morning.
 import icons { Icon }
 import widgets/tabs
+import ../booking
 import ../change { Change }
 import ../diary
 import ../game
@@ -48,7 +49,7 @@ view Result(week: Week, night: Night) {
     if week.is_over() {
       <Summary week={week}/>
     } else if not stay.is_behind {
-      <button class="primary" on.click={game.next_night()}>
+      <button class="primary" on.click={booking.next_night()}>
         <Icon name={icons.moon_star}/>"Next night"
       </button>
     }

@@ -1,9 +1,12 @@
 // The panel before the night begins.
 import icons { Icon }
+import ../booking
+import ../challenge
 import ../game
 import ../guestbook
 import ../pointer
 import ../snore { Snorer }
+import ../snoring
 import ../stay
 import ../week { Week }
 import ../wording
@@ -13,7 +16,7 @@ import ./summary { Best, Summary }
 
 pub view DuskPanel() {
   match stay.week {
-    none => if game.offer is some(dare) { <Offer dare={dare}/> } else { <SingleNight/> }
+    none => if challenge.waiting is some(dare) { <Offer dare={dare}/> } else { <SingleNight/> }
     some(week) if week.is_over() => <Summary week={week}/>
     some(week) => if not stay.is_behind { <WeekNight week={week}/> }
   }
@@ -28,17 +31,19 @@ view SingleNight() {
     if guestbook.has_week_under_way {
       <BackToTheWeek/>
     } else {
-      <button on.click={game.stay_a_week()}><Icon name={icons.calendar_days}/>"Stay a week"</button>
+      <button on.click={booking.stay_a_week()}>
+        <Icon name={icons.calendar_days}/>"Stay a week"
+      </button>
       <Best/>
     }
   </div>
 }
 
 view WeekNight(week: Week) {
-  <p class="lead">{wording.briefing(week.day(), game.snorer)}</p>
+  <p class="lead">{wording.briefing(week.day(), snoring.snorer)}</p>
   <Steps/>
   <LightsOut/>
-  <button class="ghost small" on.click={game.give_up_the_week()}>"Give up the week"</button>
+  <button class="ghost small" on.click={booking.give_up_the_week()}>"Give up the week"</button>
 }
 
 view Steps() {
@@ -62,7 +67,7 @@ view SnorerChoice() {
     <span id="snorer" class="muted">"Tonight he's a…"</span>
     <div class="segmented" role="group" aria-labelledby="snorer">
       for snorer in Snorer.all {
-        <button aria-pressed={game.snorer == snorer} on.click={game.choose_snorer(snorer)}>
+        <button aria-pressed={snoring.snorer == snorer} on.click={snoring.choose(snorer)}>
           {snorer.label}
         </button>
       }
@@ -79,7 +84,7 @@ view LightsOut() {
         "A double tap on a furnishing is a guess. To zoom, pinch or use the buttons."
       </p>
     }
-    <button class="primary grand" autofocus on.click={game.fall_asleep()}>
+    <button class="primary grand" autofocus on.click={game.put_lights_out()}>
       <Icon name={icons.moon_star}/>"Lights out"
     </button>
   </div>

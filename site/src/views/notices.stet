@@ -1,5 +1,6 @@
 // What's happened to the week while the player wasn't looking, and the way back to it.
 import icons { Icon }
+import ../booking
 import ../game
 import ../guestbook
 import ../stay
@@ -29,7 +30,7 @@ pub view Notices(week: Week) {
 }
 
 pub view BackToTheWeek() {
-  <button on.click={game.back_to_the_week()}>
+  <button on.click={booking.back_to_the_week()}>
     <Icon name={icons.calendar_days}/>"Back to the week"
   </button>
 }

@@ -1,7 +1,7 @@
 // A dare that has come while the player's own week is under way.
 import icons { Icon }
+import ../challenge
 import ../dare { Dare }
-import ../game
 import ../guestbook
 import ../wording
 import ./notices { BackToTheWeek }
@@ -17,7 +17,7 @@ pub view Offer(dare: Dare) {
       </p>
       <BackToTheWeek/>
     }
-    <button class="primary" on.click={game.take_the_dare()}>
+    <button class="primary" on.click={challenge.take_the_dare()}>
       <Icon name={icons.moon_star}/>"Take the dare"
     </button>
   </div>

@@ -3,7 +3,7 @@ import fields
 import icons { Icon }
 import extra/data_table { column }
 import ../best
-import ../game
+import ../booking
 import ../week { Night, Week }
 import ../wording
 import ./daring { DareToWeek }
@@ -58,7 +58,7 @@ pub view Summary(week: Week) {
 }
 
 pub view AnotherNight() {
-  <button class="primary" on.click={game.another_night()}>
+  <button class="primary" on.click={booking.another_night()}>
     <Icon name={icons.moon_star}/>"Another night"
   </button>
 }

@@ -68,11 +68,11 @@ view Patience() {
 }
 
 view Pause() {
-  <dialog.Dialog aria-label="Paused" on.close={game.fall_asleep()}>
+  <dialog.Dialog aria-label="Paused" on.close={game.end_pause()}>
     <h2>"He's holding his breath"</h2>
     <p>"Nothing changes until you're back, and there's no peeking at the furniture."</p>
     <div class="row">
-      <button class="primary" autofocus on.click={game.fall_asleep()}>"Keep watching"</button>
+      <button class="primary" autofocus on.click={game.end_pause()}>"Keep watching"</button>
       <button on.click={game.wake_up()}>"Skip to dawn"</button>
     </div>
   </dialog.Dialog>
