@@ -1,5 +1,7 @@
-import test_tabs { BrowserTab, role, wait }
-import ./helpers/playing { catch_four, chart, skip_to_dawn, start_night }
+import test_tabs { BrowserTab, css, role, wait }
+import ./deal { deal }
+import ./furnishings { Furnishing }
+import ./helpers/playing { catch_four, chart, night_number, skip_to_dawn, start_night }
 
 with test_tabs
 
@@ -96,4 +98,25 @@ test "a night that was saved with all nine changes still counts them all" {
   expect chart(tab, "size") == ["Large – 0/0", "Medium – 0/0", "Small – 0/0"]
   tab.click("Last 2 nights")
   expect chart(tab, "size") == ["Large 2.0 s 1/3", "Medium – 0/3", "Small – 0/3"]
+}
+
+// Asking for a box moves this to Chromium, which won't click something that's covered.
+test "under a foghorn, every change of a second night can be clicked, and goes in the diary" {
+  set_time_limit(120s)
+  tab = start_night(81)
+  expect tab.bounding_box(css(".stage")).y == 0.0
+
+  // That's long enough to miss one change.
+  wait(1s)
+  skip_to_dawn(tab)
+  tab.click("Another night")
+  tab.click("Foghorn")
+  tab.click("Lights out")
+  wait(37_800ms)
+  for change in deal(night_number(tab)).changes { tab.click(Furnishing.all[change.item].label) }
+  expect tab.texts(css(".verdict .figure")) == ["9 of 9 caught"]
+  tab.click("Last 2 nights")
+  for by in ["size", "floor"] {
+    expect chart(tab, by).map(row => Text(row[row.size - 4..])).sorted() == [" 3/3", " 3/3", " 3/4"]
+  }
 }

@@ -117,13 +117,6 @@ test "a link gives a single night, which leaves the week as it was" {
   expect before is not none and tab.stored(:local, "week") == before
 }
 
-test "daring a friend at a week's dawn gives a link to the night that was played" {
-  tab = start_week(24)
-  fail_at_once(tab)
-  tab.click("Dare a friend")
-  expect (tab.copied() else "").ends_with("/?night=24")
-}
-
 test "a damaged week is dropped, and the best total stays" {
   set_time_limit(120s)
   tab = start_week()

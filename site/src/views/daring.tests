@@ -1,5 +1,6 @@
+// Copying a link, and the notice that says so. test/uncopied_link.py has a link that isn't copied.
 import test_tabs { BrowserTab, css, open_tab, wait }
-import ../helpers/playing { open_address, open_night, open_on_phone, skip_to_dawn }
+import ../helpers/playing { open_address, open_night, open_on_phone, skip_to_dawn, start_night }
 import ../helpers/staying {
   fail_at_once, lose, pass_quickly, save_week_at_sunday, standing, start_week, verdict,
 }
@@ -68,6 +69,57 @@ test "a won week's link gives my friend its first night, and its total with the 
   expect verdict(tab) == ["You beat the dare by 160!"]
   friend = open_tab(copied_by(tab, dare_button), browser: "friend")
   expect standing(friend) == "Night no. 9998, Monday, 3 catches, 3, 0, 4160 to beat"
+}
+
+test "a friend's link leads to the same night, and moving on leaves it behind" {
+  tab = start_night()
+  skip_to_dawn(tab)
+  tab.click("Dare a friend")
+  expect (tab.copied() else "").ends_with("/?night=1")
+  tab.click("Another night")
+  expect tab.address() == "/"
+}
+
+test "daring a friend at a week's dawn gives a link to the night that was played" {
+  tab = start_week(24)
+  fail_at_once(tab)
+  tab.click("Dare a friend")
+  expect (tab.copied() else "").ends_with("/?night=24")
+}
+
+fn is_house_clear(tab: BrowserTab) -> Bool {
+  if tab.count(notice) == 0 { return true }
+  pieces = tab.bounding_boxes(css(".piece"))
+  tab.bounding_boxes(notice).all(box => not pieces.any(piece => piece.overlaps(box)))
+}
+
+test "daring a friend twice doesn't cover the next night's furnishings" {
+  set_time_limit(120s)
+  tab = open_on_phone()
+  tab.resize(640, 360)
+  tab.press_in("Lights out", "enter")
+  skip_to_dawn(tab)
+  for _ in 0..2 { tab.click("Dare a friend") }
+  expect tab.has_text(notice, "Copied a link")
+  for label in ["Another night", "Lights out"] { tab.press_in(label, "enter") }
+  expect is_house_clear(tab)
+}
+
+test "on any screen, notices keep off the furnishings at dawn, and are gone by dusk" {
+  set_time_limit(120s)
+  tab = open_on_phone()
+  (width, height) = each((568, 320), (667, 375), (320, 480), (1024, 768))
+  tab.resize(width, height)
+  tab.press_in("Lights out", "enter")
+  skip_to_dawn(tab)
+  for _ in 0..3 { tab.press_in("Dare a friend", "enter") }
+  tab.scroll_by(css("main"), 0.0, -2000.0)
+  expect tab.bounding_box(css(".stage")).y == 0.0
+  expect tab.count(notice) > 0 and is_house_clear(tab)
+
+  tab.press_in("Another night", "enter")
+  wait(400ms)
+  expect tab.count(notice) == 0
 }
 
 test "on any screen, the notice keeps off the furnishings beside a summary at dusk" {

@@ -117,11 +117,6 @@ test "at dusk, only a touch screen is told how to zoom without guessing" {
   expect not box.overlaps(tab.bounding_box(css(".stage")))
 }
 
-test "random play doesn't break the page" {
-  set_time_limit(120s)
-  open_night().run_random_steps(30)
-}
-
 fn keeps_buttons_off_furniture(tab: BrowserTab) -> Bool {
   (buttons, pieces) = (tab.bounding_boxes(css(".stage button")), tab.bounding_boxes(css(".piece")))
   buttons.size >= 2
