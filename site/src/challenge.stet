@@ -28,7 +28,7 @@ pub action take_the_dare() {
   skip if running
 
   dare = copy @waiting else return
-  if copy guestbook.week is some(asked) and not asked.is_over() {
+  if copy guestbook.week_under_way is some(asked) {
     is_sure = await giving_up.confirm(asked)
     if not is_sure or not stay.make_way(asked) { return }
   }

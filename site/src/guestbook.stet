@@ -4,7 +4,7 @@ import json
 import storage
 import ./best
 import ./diary
-import ./week { Week, may_follow }
+import ./week { Week, is_under_way, may_follow }
 
 const key = "week"
 
@@ -14,7 +14,8 @@ var seen: Text? = Storage.get(:local, key)
 pub var week: Week? = read_week(@seen)
 pub var is_unsaved = false
 
-pub live has_week_under_way = @week is some(week) and not week.is_over()
+pub live has_week_under_way = is_under_way(@week)
+pub live week_under_way = if @has_week_under_way { @week } else { none }
 pub live is_mid_night = @week is some(week) and week.is_mid_night()
 
 live other_tabs = storage.watch(key, on.outside_change: look_again())

@@ -2,13 +2,13 @@
 import ./best
 import ./guestbook
 import ./round { Round }
-import ./week { Night, Target, Week, may_follow }
+import ./week { Night, Target, Week, is_under_way, may_follow }
 
 // It's as this tab last knew it, and is none on a single night.
 pub var week: Week? = none
 
 // The summary of a finished week stays true, whatever other tabs go on to do.
-pub live is_behind = @week is some(week) and not week.is_over() and @week != guestbook.week
+pub live is_behind = is_under_way(@week) and @week != guestbook.week
 
 pub live has_won = @week is some(week) and week.is_won()
 
@@ -30,7 +30,7 @@ pub fn begin(number: Int, target: Target? = none) -> Bool {
 
   // A dare's link may be opened twice before its first night.
   if was != next {
-    if was is some(last) and not last.is_over() { return false }
+    if is_under_way(was) { return false }
     if not guestbook.amend(was, next) { return false }
   }
 

@@ -91,6 +91,9 @@ pub fn Week.is_over(self) -> Bool {
   @is_won() or @candles() == 0
 }
 
+// There is a week, and it has been neither won nor lost.
+pub fn is_under_way(week: Week?) -> Bool { week is some(begun) and not begun.is_over() }
+
 pub fn Week.is_mid_night(self) -> Bool { @ticket is not none }
 
 pub fn Week.first_night(self) -> Int { @nights.first()?.number else @number }

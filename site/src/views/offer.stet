@@ -9,7 +9,7 @@ import ./notices { BackToTheWeek }
 pub view Offer(dare: Dare) {
   <p class="lead">{wording.challenge(dare)}</p>
   <div class="stack choice">
-    if guestbook.week is some(week) and not week.is_over() {
+    if guestbook.week_under_way is some(week) {
       <p class="notice" role="alert">
         "You're on {week.day().label} of a week already, with a total of {week.total()}."
         " Taking the dare ends that week."
