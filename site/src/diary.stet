@@ -6,10 +6,10 @@ import ./report { Sighting }
 
 const nights_kept = 10
 
-data Night { sightings: List<Sighting> }
-Night is Json
+data RecordedNight { sightings: List<Sighting> }
+RecordedNight is Json
 
-data Diary { nights: List<Night> = [] }
+data Diary { nights: List<RecordedNight> = [] }
 Diary is Json
 
 live saved = storage.slot("diary", Diary {})
@@ -19,7 +19,7 @@ pub live sightings = @saved.value.nights.flat_map(night => night.sightings)
 
 pub fn record(tonight: [Sighting]) {
   @saved.change(it => {
-    it.nights.insert(0, Night { sightings: tonight })
+    it.nights.insert(0, RecordedNight { sightings: tonight })
     it.nights.truncate(nights_kept)
   })
 }

@@ -12,9 +12,9 @@ import ./stopwatch { Stopwatch }
 import ./tonight
 
 // The time tells a guess from the same one made earlier, so that each gets its sound.
-pub data Outcome { furnishing: Furnishing, verdict: Verdict, time: Time }
+pub data JudgedGuess { furnishing: Furnishing, verdict: Verdict, time: Time }
 
-pub var last_outcome: Outcome? = none
+pub var last_guess: JudgedGuess? = none
 
 // One dusk can follow another, with the same number too, so only this tells them apart.
 pub var dusk_count = 1
@@ -33,7 +33,7 @@ pub fn begin_dusk(number: Int, patience: Patience) -> Bool {
   if not session.begin_again(number, deal(number), patience) { return false }
   tonight.advance(session)
   @dusk_count += 1
-  @last_outcome = none
+  @last_guess = none
   snoring.ask_the_device()
   true
 }
@@ -78,7 +78,7 @@ pub fn guess(furnishing: Furnishing) {
   var session = tonight.session
   verdict = session.guess(Int(furnishing)) else return
   tonight.advance(session)
-  @last_outcome = Outcome { furnishing, verdict, time: @time }
+  @last_guess = JudgedGuess { furnishing, verdict, time: @time }
   if @round.is_over(@time) { wake_up() }
 }
 

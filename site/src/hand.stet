@@ -5,6 +5,7 @@ import ./furnishings { Furnishing }
 const wobble = 24.0
 
 // The presses of a double click or tap begin within this many milliseconds, and within a wobble.
+// The second is no guess, whatever it's on. A later one may still be a free slip (round.stet).
 const double_time = 500.0
 
 // A place in the window, in pixels.

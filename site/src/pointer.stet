@@ -38,7 +38,10 @@ pub fn lift(event: PointerEvent) { @lifted_at = spot_of(event) }
 // screen reader's click, which may come with no press before it.
 pub fn click(target: Furnishing?, event: PointerEvent) {
   end = @lifted_at.take()
-  is_pressed = is_tap(event) or (end is some(spot) and spot.is_near(spot_of(event)))
-  guessed = if is_pressed { @hand.click(end else return) } else { target }
+
+  // A tap always follows a press, and a mouse's click comes where its button was just let go. Any
+  // other click is a screen reader's, and `end` is then none, or left over from a pan.
+  follows_a_press = is_tap(event) or (end is some(spot) and spot.is_near(spot_of(event)))
+  guessed = if follows_a_press { @hand.click(end else return) } else { target }
   if guessed is some(furnishing) { game.guess(furnishing) }
 }

@@ -7,7 +7,9 @@ import ./plan { Plan }
 pub type Patience = Int where 1 <= it <= usual_patience
 pub const usual_patience = 5
 
-// A second click on the same furnishing within this time is a slip, and costs nothing more.
+// A wrong guess is a slip, and is free, if it's less than this long after a false alarm on the same
+// furnishing. A slip doesn't extend that time. This sets what a guess costs, by key as by pointer.
+// Whether a press is a guess at all is for hand.stet, whose rule for doubles goes by its place.
 const slip_time = 2000
 
 pub type Verdict = caught | already_caught | false_alarm | slip | too_late

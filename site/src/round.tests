@@ -24,7 +24,7 @@ test "a change is missed only if the night ends after the moment that it begins"
   expect round.fate_of(change, 30_001) == :caught(1)
 }
 
-test "a double click is one false alarm" {
+test "a wrong guess is a slip until two seconds after the false alarm" {
   var round = sample_round()
   expect round.guess(2, 5000) == :false_alarm
   expect round.guess(2, 6999) == :slip

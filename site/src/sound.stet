@@ -59,10 +59,10 @@ task snore_along {
 }
 
 task answer_guesses {
-  restart on game.last_outcome
+  restart on game.last_guess
 
-  outcome = game.last_outcome else return
-  match outcome.verdict {
+  guess = game.last_guess else return
+  match guess.verdict {
     :caught => for i, pitch in [659.3, 784.0, 1046.5] {
       play(Note { from: pitch, to: pitch, length: 0.4, volume: 0.1, delay: F64(i) * 0.08 })
     }

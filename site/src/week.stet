@@ -37,6 +37,7 @@ pub type Week {
   pub readonly ticket: Int?,
   // The player's best total when the week began.
   pub readonly earlier_best: Size,
+  // What the page shows as "To beat".
   pub readonly target: Target? = none,
 }
   claim passes(@nights) <= day_count and @nights.size - passes(@nights) <= all_candles
@@ -52,6 +53,8 @@ pub type Week {
   claim @ticket is none
     or (passes(@nights) < day_count and @nights.size - passes(@nights) < all_candles)
 
+// Weeks that browsers already keep have the earlier best under "to_beat", so that name has to stay.
+// It has nothing to do with a dare, whose figure is saved as "target".
 pub Week is Json {
   is_saved = true
   earlier_best as "to_beat"

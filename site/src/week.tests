@@ -18,7 +18,7 @@ type Catches = Int where 0 <= it <= 8
 type Alarms = Int where 0 <= it <= 5
 type Step = scrape_through | play(Catches, Alarms) | leave
 
-// The week as the ticket tells it.
+// The week as README.md tells it.
 data Model { number: Int, day: Int = 0, candles: Int = 3, total: Int = 0 }
 
 const goals = [3, 4, 4, 5, 5, 6, 7]

@@ -57,7 +57,7 @@ pub fn lose(tab: BrowserTab) {
   fail_at_once(tab)
 }
 
-// The ticket's second case, which ends at Monday's dawn.
+// Passes night 1 for 277, with catches that earn 90, 93 and 94, and stops at its dawn.
 pub fn pass_monday(tab: BrowserTab) {
   tab.click("Lights out")
   for (pause, label) in [(10s, "stove"), (2s, "alarm clock"), (3s, "curtains")] {
@@ -85,7 +85,7 @@ pub fn left_notice(number: Int) -> Text {
   "You left night {number} before dawn, so you failed it. A candle went out."
 }
 
-// Where the ticket's second case ends up.
+// The standing after `reach_tuesday`.
 pub const tuesday = "Night no. 2, Tuesday, 4 catches, 3, 277"
 
 pub fn reach_tuesday() -> BrowserTab {

@@ -20,8 +20,8 @@ pub view WatchPanel() {
     <progress aria-label="The night so far" max={night.length} value={@second}></progress>
   </div>
   <p class="news" role="status">
-    if game.last_outcome is some(outcome) {
-      {wording.verdict_on(outcome.furnishing, outcome.verdict)}
+    if game.last_guess is some(guess) {
+      {wording.verdict_on(guess.furnishing, guess.verdict)}
     } else {
       "Click anything that seems different from when the night began."
     }
