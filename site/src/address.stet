@@ -1,4 +1,4 @@
-// What the page's address asks for.
+// What the page's address asks for. All of the page's dealings with the router are here.
 import router
 import ./dare { Dare, read_dare }
 
@@ -16,3 +16,10 @@ pub fn asked_number() -> Int? {
 
 // Otherwise a reload would bring back the night or the week that a link had asked for.
 pub fn forget_what_was_asked() { router.replace("/") }
+
+// After a reload, the router keeps scrolling back to where the old page was, until a link is
+// followed. One to this very address adds nothing to the history.
+task forget_old_scroll {
+  await next_draw()
+  if Href.on_this_site(router.url) is some(here) { router.push(here) }
+}

@@ -2,7 +2,6 @@
 import icons { Icon }
 import widgets/tabs
 import ../booking
-import ../change { Change }
 import ../diary
 import ../game
 import ../guestbook
@@ -14,8 +13,8 @@ import ./comparison { Comparison }
 import ./daring { DareToNight, UncopiedLink }
 import ./figures { Score }
 import ./notices { BackToTheWeek }
-import ./paper { Thumbnail }
 import ./summary { AnotherNight, Summary }
+import ./thumbnails { BeforeAndAfter }
 
 type Span = tonight | lately
 
@@ -101,13 +100,5 @@ view Charts(sightings: [report.Sighting]) {
   <div class="stack">
     <Comparison title="Time to notice, by size" groups={report.by_size(sightings)}/>
     <Comparison title="Time to notice, by floor" groups={report.by_floor(sightings)}/>
-  </div>
-}
-
-pub view BeforeAndAfter(change: Change) {
-  <div class="before-and-after">
-    <Thumbnail shapes={change.before.shapes} bounds={change.reach} wall={change.wall}/>
-    <Icon name={icons.arrow_right}/>
-    <Thumbnail shapes={change.after.shapes} bounds={change.reach} wall={change.wall}/>
   </div>
 }

@@ -10,9 +10,10 @@ import ../snoring
 import ../stay
 import ../week { Week }
 import ../wording
+import ./figures { Best }
 import ./notices { BackToTheWeek }
 import ./offer { Offer }
-import ./summary { Best, Summary }
+import ./summary { Summary }
 
 pub view DuskPanel() {
   match stay.week {

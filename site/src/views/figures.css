@@ -1,3 +1,5 @@
+.best { font-size: 0.9rem }
+
 .candles { display: block; height: 1.4em }
 .wax { fill: var(--foreground) }
 .snuffed .wax { fill: #5d5890 }

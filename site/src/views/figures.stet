@@ -1,4 +1,5 @@
 // The figures that a player keeps an eye on.
+import ../best
 import ../days { Day }
 import ../game
 import ../guestbook
@@ -52,4 +53,8 @@ view Candles(alight: Int) {
       </g>
     }
   </svg>
+}
+
+pub view Best() {
+  if best.total is some(total) { <p class="best muted">"Your best: {total}"</p> }
 }

@@ -9,7 +9,7 @@ import ../night
 import ../round { Fate }
 import ../score
 import ../wording
-import ./dawn { BeforeAndAfter }
+import ./thumbnails { BeforeAndAfter }
 
 // `delay` is what the column of times sorts by, and `fate` is what it shows.
 pub data Entry {

@@ -38,17 +38,3 @@ pub view Frame(bounds: Bounds, margin: F64, radius: F64 = 9.0, ...rect) {
     ...
   />
 }
-
-// A picture of one furnishing by itself.
-pub view Thumbnail(shapes: [Shape], bounds: Bounds, wall: Color) {
-  live (x, y) = (to_units(bounds.left), to_units(bounds.top))
-
-  <svg
-    class="thumbnail"
-    aria-hidden="true"
-    viewBox="{@x} {@y} {to_units(bounds.width())} {to_units(bounds.height())}"
-    style.background-color="rgb({wall.red} {wall.green} {wall.blue})"
-  >
-    <Shapes shapes={shapes}/>
-  </svg>
-}

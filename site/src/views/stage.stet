@@ -1,5 +1,4 @@
 // The house, and under it at dawn, the slider.
-import router
 import extra/zoomable { Zoomable }
 import ../game
 import ../pointer
@@ -23,13 +22,6 @@ pub view Stage() {
 
     await next_draw()
     Window.scroll_to("stage")
-  }
-
-  // After a reload, the router keeps scrolling back to where the old page was, until a link is
-  // followed. One to this very address adds nothing to the history.
-  task forget_old_scroll {
-    await next_draw()
-    if Href.on_this_site(router.url) is some(here) { router.push(here) }
   }
 
   // The house itself doesn't hear a finger lift once the zoomable frame has begun to follow it.

@@ -7,7 +7,6 @@ h2 { font: 700 1.6rem / 1.15 var(--font-heading) }
 .margin { max-width: 9.5rem; font-weight: 600; line-height: 1.25; text-align: left; text-wrap: balance }
 
 strong { color: var(--caught) }
-.best { font-size: 0.9rem }
 
 .outcome.won {
   background: radial-gradient(circle at top, #7a5a1c, var(--card) 75%);

@@ -2,11 +2,11 @@
 import fields
 import icons { Icon }
 import extra/data_table { column }
-import ../best
 import ../booking
 import ../week { Night, Week }
 import ../wording
 import ./daring { DareToWeek }
+import ./figures { Best }
 
 pub data Line { day: Text, number: Text, catches: Int, score: Int, result: Text }
 
@@ -61,8 +61,4 @@ pub view AnotherNight() {
   <button class="primary" on.click={booking.another_night()}>
     <Icon name={icons.moon_star}/>"Another night"
   </button>
-}
-
-pub view Best() {
-  if best.total is some(total) { <p class="best muted">"Your best: {total}"</p> }
 }

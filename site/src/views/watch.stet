@@ -6,7 +6,7 @@ import ../night
 import ../stay
 import ../wording
 import ./figures { Score }
-import ./paper { Thumbnail }
+import ./thumbnails { Thumbnail }
 
 pub view WatchPanel() {
   live second: night.Time = game.time - game.time % 1000
