@@ -30,12 +30,12 @@ test "the house is still until the lights go out, and clicks before then don't c
 test "furnishings change gradually, and the night ends after 96 seconds" {
   set_time_limit(120s)
   tab = start_night()
-  expect window_edge(tab) == -15.0 and clock_color(tab) == "rgb(245 200 76)"
+  expect window_edge(tab) == -15.0 and clock_color(tab) == "#f5c84cff"
   wait(51_400ms)
   expect (window_edge(tab) + 90.0).abs() < 2.0
   expect tab.texts(role(:timer)) == ["2:15 am"]
   wait(44s)
-  expect window_edge(tab) == -165.0 and clock_color(tab) == "rgb(232 93 85)"
+  expect window_edge(tab) == -165.0 and clock_color(tab) == "#e85d55ff"
   expect not tab.is_visible("Another night")
   wait(1s)
   expect tab.is_visible("Another night")

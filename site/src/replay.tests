@@ -22,7 +22,7 @@ test "the slider shows any moment of the night, with the house at rest" {
   expect tab.attribute(piece("cat"), "transform")
     == "matrix(1.0000 0.0000 0.0000 1.0000 0.0000 0.0000)"
   tab.type("Time of night", "0")
-  expect window_edge(tab) == -15.0 and clock_color(tab) == "rgb(245 200 76)"
+  expect window_edge(tab) == -15.0 and clock_color(tab) == "#f5c84cff"
 }
 
 test "the night replays by itself at dawn, and again on request, in one second" {

@@ -71,8 +71,8 @@ test "the table lists every change, with the quickest catch first" {
   clock = ["first", "last"].map(
     which => css("tbody tr:nth-child(3) .thumbnail:{which}-child polygon:nth-of-type(5)")
   )
-  expect tab.attribute(clock[0], "fill") == "rgb(245 200 76)"
-  expect tab.attribute(clock[1], "fill") == "rgb(232 93 85)"
+  expect tab.attribute(clock[0], "fill") == "#f5c84cff"
+  expect tab.attribute(clock[1], "fill") == "#e85d55ff"
 }
 
 // This also notices if a link stops leading to the night that it used to.

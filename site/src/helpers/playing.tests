@@ -79,7 +79,7 @@ pub fn window_edge(tab: BrowserTab) -> F64 {
   number_in(tab, piece("round window", inside: "rect"), "x")
 }
 
-// The color of the alarm clock's case.
+// The color of the alarm clock's case. It turns from yellow, #f5c84cff, to red, #e85d55ff.
 pub fn clock_color(tab: BrowserTab) -> Text? {
   tab.attribute(piece("alarm clock", inside: "polygon:nth-of-type(5)"), "fill")
 }

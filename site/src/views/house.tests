@@ -12,7 +12,8 @@ with test_tabs
 fn shows(tab: BrowserTab, furnishing: Furnishing, drawing: Drawing) -> Bool {
   polygons = drawing.shapes.map(shape => {
     points = shape.corners.map(corner => "{to_units(corner.x)},{to_units(corner.y)} ").join("")
-    "polygon[fill='rgb({shape.color.red} {shape.color.green} {shape.color.blue})'][points='{points}']"
+    channels = [shape.color.red, shape.color.green, shape.color.blue, 255]
+    "polygon[fill='#{channels.map(channel => channel.hex(2)).join("")}'][points='{points}']"
   })
 
   tab.count(piece(furnishing.label, inside: "> " + polygons.join(" + ") + ":last-child")) == 1

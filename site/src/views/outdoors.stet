@@ -4,6 +4,7 @@ import random
 import ../color { Color, rgb }
 import ../night { Time }
 import ../progress { complete }
+import ./paper { ink_of }
 
 const twilight = 14_000
 
@@ -32,8 +33,8 @@ pub view Outdoors(time: Time) {
   live darkness = min(F64(night.length - time) / F64(twilight), 1.0)
 
   <linearGradient id="sky" gradientUnits="userSpaceOnUse" x1="0" x2="0" y1="-850" y2="-100">
-    <stop offset="0" stop-color="rgb({@high.red} {@high.green} {@high.blue})"/>
-    <stop offset="1" stop-color="rgb({@low.red} {@low.green} {@low.blue})"/>
+    <stop offset="0" stop-color={ink_of(@high)}/>
+    <stop offset="1" stop-color={ink_of(@low)}/>
   </linearGradient>
   <rect x="-3000" y="-3000" width="6000" height="3000" fill="url(#sky)"/>
   <g fill="#fcf1d8" opacity={@darkness}>
@@ -60,10 +61,10 @@ view Garden(time: Time) {
   live grass = lit(time, rgb(0x1b2a3a), rgb(0x111d2c), rgb(0x3f6b4f))
 
   <path
-    fill="rgb({@hills.red} {@hills.green} {@hills.blue})"
+    fill={ink_of(@hills)}
     d="M -3000 0 V -150 Q -1600 -60 -900 -200 T 0 -120 T 900 -200 T 3000 -120 V 0 Z"
   />
-  <g fill="rgb({@grass.red} {@grass.green} {@grass.blue})">
+  <g fill={ink_of(@grass)}>
     <rect x="-3000" y="-2" width="6000" height="3000"/>
     for x in [-860, -720, -560, 610, 790] {
       <path

@@ -1,8 +1,14 @@
 // Puts cut-out shapes on the screen.
+import colors
 import ../color { Color }
 import ../drawing { Shape }
 import ../geometry { Bounds, to_units }
 import ../snore { Breath }
+
+// A fill or a style can't take just any text, but it can take Stet's own kind of color.
+pub fn ink_of(color: Color) -> colors.Color {
+  colors.rgb(u8(color.red), u8(color.green), u8(color.blue))
+}
 
 // Each corner moves with the breath, if one is given.
 pub view Shapes(shapes: [Shape], breath: Breath = Breath {}) {
@@ -12,7 +18,7 @@ pub view Shapes(shapes: [Shape], breath: Breath = Breath {}) {
 }
 
 view Polygon(color: Color, points: Str) {
-  <polygon fill="rgb({color.red} {color.green} {color.blue})" points={points}/>
+  <polygon fill={ink_of(color)} points={points}/>
 }
 
 fn bent_points(shape: Shape, breath: Breath) -> Text {

@@ -4,7 +4,7 @@ import ../change { Change }
 import ../color { Color }
 import ../drawing { Shape }
 import ../geometry { Bounds, to_units }
-import ./paper { Shapes }
+import ./paper { Shapes, ink_of }
 
 pub view Thumbnail(shapes: [Shape], bounds: Bounds, wall: Color) {
   live (x, y) = (to_units(bounds.left), to_units(bounds.top))
@@ -13,7 +13,7 @@ pub view Thumbnail(shapes: [Shape], bounds: Bounds, wall: Color) {
     class="thumbnail"
     aria-hidden="true"
     viewBox="{@x} {@y} {to_units(bounds.width())} {to_units(bounds.height())}"
-    style.background-color="rgb({wall.red} {wall.green} {wall.blue})"
+    style.background-color={ink_of(wall)}
   >
     <Shapes shapes={shapes}/>
   </svg>
