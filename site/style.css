@@ -43,29 +43,15 @@ h1 { font-size: 1.6rem; line-height: 1.05 }
 h3 { font: 600 1rem var(--font-sans) }
 .eyebrow { color: var(--caught); font-size: 0.8rem; letter-spacing: 0.12em; line-height: 2.25rem; text-transform: uppercase }
 .lead { font: italic 1.3rem / 1.35 var(--font-heading) }
-.figure { font-family: var(--font-heading); font-size: 2.6rem; font-variant-numeric: lining-nums tabular-nums; line-height: 1.1 }
-.verdict .figure { font-size: 2.1rem }
+.readout { font-family: var(--font-heading); font-size: 2.6rem; font-variant-numeric: lining-nums tabular-nums; line-height: 1.1 }
+.verdict .readout { font-size: 2.1rem }
 .headline { display: flex; align-items: start; justify-content: space-between; gap: 0.75rem }
 .vigil { align-items: center }
-.vigil .figure { flex: 1; font-size: 2rem; white-space: nowrap }
-.figures { display: flex; justify-content: space-between; gap: 0.75rem; margin: 0 }
-.figures dt { color: var(--muted-foreground); font-size: 0.75rem; line-height: 1.2 }
-.figures dd { margin: 0; font: 700 1.15rem / 1.4 var(--font-heading); font-variant-numeric: lining-nums tabular-nums }
-.figures > :last-child { text-align: right }
-.score dd { color: var(--caught); font-size: 1.6rem; line-height: 1.1 }
-.standing dd { font-size: 1.05rem; white-space: nowrap }
-.standing { gap: 0.25rem; padding: 0.5rem 0.6rem; border-radius: var(--radius); background: var(--card) }
-
-/* A dare's figure shares the row, so that it pushes nothing off a phone's first screen. */
-.standing:has(#target) { flex-wrap: wrap }
-.standing:has(#target) dd { font-size: 0.9rem; line-height: 1.47rem }
-
+.vigil .readout { flex: 1; font-size: 2rem; white-space: nowrap }
 .result strong, .reached { color: var(--caught) }
 .result.failed strong { color: var(--missed) }
 .reached { font-size: 0.8rem }
 .invitation button { flex: 1 }
-.summary :is(th, td) { height: 1.9rem; padding: 0 0.3rem; font-size: 0.8rem }
-.summary :is(th, td):last-child { padding-left: 0.9rem }
 .notice { padding-left: 0.6rem; border-left: 3px solid var(--missed); font-size: 0.9rem; line-height: 1.3 }
 .choice > button { width: 100% }
 [role=tabpanel] { padding-top: 0.9rem }
@@ -126,7 +112,6 @@ h3 { font: 600 1rem var(--font-sans) }
   .panel:has(.invitation) h1 { font-size: 1.9rem }
   .lead, .news { font-size: 1.1rem }
   .news { min-height: 2lh }
-  .standing { padding-block: 0.3rem }
   .verdict p { font-size: 0.875rem }
 
   /* A week's figures take the title's place. */

@@ -114,7 +114,7 @@ test "under a foghorn, every change of a second night can be clicked, and goes i
   tab.click("Lights out")
   wait(37_800ms)
   for change in deal(night_number(tab)).changes { tab.click(Furnishing.all[change.item].label) }
-  expect tab.texts(css(".verdict .figure")) == ["9 of 9 caught"]
+  expect tab.texts(css(".verdict .readout")) == ["9 of 9 caught"]
   tab.click("Last 2 nights")
   for by in ["size", "floor"] {
     expect chart(tab, by).map(row => Text(row[row.size - 4..])).sorted() == [" 3/3", " 3/3", " 3/4"]

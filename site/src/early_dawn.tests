@@ -24,7 +24,7 @@ fn catch_stove_and_skip(caught_at: Duration, skipped_at: Duration) -> BrowserTab
 test "after 12 seconds, two changes are missed and six haven't begun" {
   set_time_limit(120s)
   tab = catch_stove_and_skip(10s, 12s)
-  expect tab.texts(css(".verdict .figure")) == ["1 of 9 caught"]
+  expect tab.texts(css(".verdict .readout")) == ["1 of 9 caught"]
   expect tab.texts(each(tags, table_times)) == ["10.0 s", "Missed", "Missed"] + not_begun(6)
   expect tab.has_text(css(".biggest-miss"), "The curtains drew themselves shut.")
   expect chart(tab, "size") == ["Large 10.0 s 1/2", "Medium – 0/0", "Small – 0/1"]

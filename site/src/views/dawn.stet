@@ -21,7 +21,7 @@ type Span = tonight | lately
 pub view DawnPanel() {
   <div class="headline" role="status">
     <div class="verdict">
-      <h2 class="figure">"{game.round.catches.size} of {game.round.plan.changes.size} caught"</h2>
+      <h2 class="readout">"{game.round.catches.size} of {game.round.plan.changes.size} caught"</h2>
       <p class="muted">{wording.ending(game.round, game.time)}</p>
     </div>
     <Score/>

@@ -14,3 +14,7 @@ strong { color: var(--caught) }
 }
 
 .cup { color: var(--caught); font-size: 2.5rem; line-height: 1 }
+
+/* The cells are data_table's. */
+.summary :global(:is(th, td)) { height: 1.9rem; padding: 0 0.3rem; font-size: 0.8rem }
+.summary :global(:is(th, td):last-child) { padding-left: 0.9rem }

@@ -13,7 +13,7 @@ pub view WatchPanel() {
 
   <div class="stack choice">
     <div class="headline vigil">
-      <h2 class="figure" role="timer">{night.clock_text(@second)}</h2>
+      <h2 class="readout" role="timer">{night.clock_text(@second)}</h2>
       <Score/>
       <button autofocus on.click={game.pause()}><Icon name={icons.pause}/>"Pause"</button>
     </div>
