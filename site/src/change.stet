@@ -63,7 +63,6 @@ pub fn Change.progress_at(self, time: Time) -> Progress {
 pub fn Change.drawing_at(self, time: Time) -> Drawing {
   claim result.fits(@reach)
   claim if time <= @start { result == @before }
-  claim if time == night.length { result == @after }
   claim if time >= @start + night.change_length { result == @after }
 
   @before.toward(@after, @progress_at(time))

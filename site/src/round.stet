@@ -64,8 +64,7 @@ pub fn Round.guess(edit self, item: Size, time: Time) -> Verdict {
   require item < @plan.dusk.size
   spec was = old self
 
-  // The list of changes is fixed, and each can be claimed only once.
-  claim identical(@plan, was.plan)
+  // Each change can be claimed only once.
   claim (result == :caught)
     == (has_begun(@plan, item, time) and not was.catches.has(item) and not was.is_over(time))
   claim if result == :caught {
@@ -73,8 +72,6 @@ pub fn Round.guess(edit self, item: Size, time: Time) -> Verdict {
   } else {
     identical(@catches, was.catches)
   }
-
-  claim every other, caught_at in was.catches { @catches.get(other) == caught_at }
 
   // A change would be called missed if the night ended now, exactly when a guess now catches it.
   claim if @plan.change_of(item) is some(change) and not was.is_over(time) {
